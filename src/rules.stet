@@ -10,7 +10,7 @@ pub type Days = Int where it >= 1
 pub type Percent = Int where it >= 0
 pub type FadePercent = Int where 0 <= it <= 100
 
-type Hundredths = Decimal(2)
+pub type Hundredths = Decimal(2)
 pub type Points = Hundredths where it >= 0
 
 pub data Rules {

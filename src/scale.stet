@@ -1,0 +1,83 @@
+// Exact points as whole numbers.
+//
+// Every amount in one circuit is a fraction over one common denominator, so the library only keeps
+// the numerator, which it calls *ticks*. Ticks add and compare as whole numbers do, and become a
+// Fraction again when they're reported.
+import big { Nat }
+import ./fraction { Fraction, divide_exactly }
+import ./rules { Count, FadePercent, Points }
+
+// A table's points have two decimal places, and are multiplied by two percentages: the event's
+// value, and what's left after fading.
+const ticks_per_untied_point = 100 * 100 * 100
+
+// `ties` is a multiple of the size of every tie in the circuit.
+pub type Scale { pub readonly ties: Nat }
+  claim @ties.value() > 0
+
+// What a player won at one event. It's kept as the ticks in 1% of it, so that fading is exact.
+pub data Award { one_percent: Nat }
+
+// Returns a scale on which ties of these sizes can be split.
+pub fn Scale.new(tie_sizes: [Count]) -> Scale {
+  claim every size in tie_sizes { result.ties.value() % size == 0 }
+
+  var ties = nat(1)
+  for at, size in tie_sizes {
+    invariant ties.value() > 0
+    invariant every done in tie_sizes[..at] { ties.value() % done == 0 }
+
+    division = ties.div_rem(nat(size)) else panic("a tie isn't empty")
+    if not division.remainder.is_zero() { ties = ties.mul(nat(size)) }
+  }
+
+  Scale { ties }
+}
+
+pub fn nat(n: Int) -> Nat {
+  require n >= 0
+  claim result.value() == n
+
+  Nat.from_u64(u64(n))
+}
+
+pub fn Scale.ticks(self, points: Points) -> Nat {
+  claim result.value() * 100 == points.units * @per_point()
+
+  nat(points.units).mul(@ties).mul(nat(ticks_per_untied_point / 100))
+}
+
+pub fn Scale.points(self, ticks: Nat) -> Fraction {
+  claim result.numerator.value() * @per_point() == ticks.value() * result.denominator.value()
+
+  Fraction.new(ticks, @ties.mul(nat(ticks_per_untied_point)))
+}
+
+pub spec fn Scale.per_point(self) -> Int { @ties.value() * ticks_per_untied_point }
+
+// Returns the ticks that an award is worth when it keeps `percent` of its points.
+pub fn Award.worth(self, percent: FadePercent) -> Nat {
+  claim result.value() == @one_percent.value() * percent
+
+  @one_percent.mul(nat(percent))
+}
+
+// Returns what each of `tied` players wins when `ahead` players beat them, at an event that's worth
+// `value` percent of its table. A player who isn't tied is a tie of 1.
+pub fn Scale.award(self, table: [Points], value: Nat, ahead: Size, tied: Count) -> Award {
+  // Together, the shares are exactly the points for the places that the tie covers. Both sides are
+  // in ticks times 10,000, since `units` are hundredths and the value is a percentage.
+  spec places = table[min(ahead, table.size)..min(ahead + tied, table.size)]
+  claim tied * (result.one_percent.value() * 100) * 10_000
+    == places.sum(points => points.units) * value.value() * @per_point()
+
+  paid = table[min(ahead, table.size)..].first_items(tied)
+  var hundredths = Nat.zero()
+  for at, points in paid {
+    invariant hundredths.value() == paid[..at].sum(each => each.units)
+
+    hundredths = hundredths.add(nat(points.units))
+  }
+
+  Award { one_percent: divide_exactly(hundredths.mul(value).mul(@ties), nat(tied)) }
+}
