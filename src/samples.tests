@@ -1,6 +1,8 @@
 // What several modules' tests share.
 import json
-import ./rules { Rules }
+import time { Date }
+import ./history { Absence, Event, History, Tie }
+import ./rules { Name, Rules }
 
 pub const rules_json = """
   \{
@@ -19,4 +21,28 @@ pub const rules_json = """
 
 pub fn sample_rules() -> Rules {
   json.decode_strict<Rules>(rules_json) catch e { panic("the sample is valid: {e}") }
+}
+
+// Tests count days from the start of 2026, which is day 0.
+pub fn day(n: Int) -> Date {
+  Date { year: 2026, month: 1, day: 1 }.plus_days(n) else panic("a test's day is near 2026")
+}
+
+// A one-day event on the open table. "Ann Bo=Cy" means that Ann won, and Bo and Cy tied for second.
+pub fn played(name: Name, on: Int, finish: Str) -> Event {
+  ties = finish.words().map(tie => Tie(tie.split('=').map(player => Name(player))))
+  Event { name, table: "open", first_day: day(on), last_day: day(on), finish: ties }
+}
+
+pub fn upcoming(name: Name, on: Int, entrants: Str) -> Event {
+  names = entrants.words().map(player => Name(player))
+  Event { name, table: "open", first_day: day(on), last_day: day(on), entrants: names }
+}
+
+pub fn away(player: Name, from: Int, through: Int) -> Absence {
+  Absence { player, first_day: day(from), last_day: day(through) }
+}
+
+pub fn sample_history(take events: List<Event>, take absences: List<Absence> = []) -> History {
+  History { rules: sample_rules(), events, absences }
 }

@@ -1,0 +1,129 @@
+// What the organizer supplies: the rules, the events and the approved absences.
+import json { Json }
+import time { Date }
+import unicode
+import ./rules { Name, Rules }
+
+// The events and absences can be in any order.
+pub data History { rules: Rules, events: List<Event>, absences: List<Absence> = [] }
+
+// An event has `entrants` until it's been played, and a `finish` from then on.
+pub data Event {
+  name: Name,
+  table: Text,
+  first_day: Date,
+  last_day: Date,
+  entrants: List<Name> = [],
+  finish: List<Tie> = [],      // from first place to last
+  protected: List<Name> = [],  // those who entered on a protected rank
+}
+  where first_day <= last_day, "an event can't end before it begins",
+    entrants.is_empty() != finish.is_empty(), "an event needs entrants or a finish, but not both"
+
+// Players who finished level. One who didn't tie is alone in the list.
+pub type Tie = List<Name> where not it.is_empty(), "needs at least one player"
+
+pub data Absence { player: Name, first_day: Date, last_day: Date }
+  where first_day <= last_day, "an absence can't end before it begins"
+
+pub History is Json
+pub Event is Json
+pub Absence is Json
+
+// A way in which a history contradicts itself.
+pub type Problem =
+  | repeated_event(event: Text)
+  | unknown_table(event: Text, table: Text)
+  | repeated_player(event: Text, player: Text)
+  | two_spellings(first: Text, second: Text)
+  | protected_but_not_entered(event: Text, player: Text)
+  | entered_while_absent(event: Text, player: Text)
+  | absences_meet(player: Text)
+
+pub Problem is Shown {
+  fn text(self) -> Text {
+    match self {
+      :repeated_event(event) => "two events are named {event}"
+      :unknown_table(event, table) => "{event}: there's no table named {table}"
+      :repeated_player(event, player) => "{event}: {player} is listed twice"
+      :two_spellings(first, second) => "\"{first}\" is also spelled \"{second}\""
+      :protected_but_not_entered(event, player) => "{event}: {player} is protected but not entered"
+      :entered_while_absent(event, player) => "{event}: {player} is on an approved absence"
+      :absences_meet(player) => "two absences of {player} overlap or touch, so list them as one"
+    }
+  }
+}
+
+// Fails on a name that it doesn't know, so that a misspelled rule isn't silently left out.
+pub fn History.from_json(source: [u8]) -> History { json.decode_strict<History>(source) }
+
+pub fn Event.is_played(self) -> Bool { not @finish.is_empty() }
+
+pub fn Event.players(self) -> List<Name> {
+  if @is_played() { @finish.flat_map(tie => tie) } else { @entrants }
+}
+
+// Fails with the first Problem that it finds.
+pub fn History.check(self) {
+  var event_names = Set<Text>()
+  for event in @events {
+    if not event_names.add(unicode.name_key(event.name)) { fail Problem.repeated_event(event.name) }
+    if not @rules.tables.has(event.table) { fail Problem.unknown_table(event.name, event.table) }
+    event.check_players()
+  }
+
+  @check_spellings()
+  @check_absences()
+}
+
+fn Event.check_players(self) {
+  players = @players()
+  if first_repeat(players) is some(player) { fail Problem.repeated_player(@name, player) }
+  if first_repeat(@protected) is some(player) { fail Problem.repeated_player(@name, player) }
+  for player in @protected {
+    if not players.has(player) { fail Problem.protected_but_not_entered(@name, player) }
+  }
+}
+
+fn first_repeat(names: [Name]) -> Text? {
+  var seen = Set<Text>()
+  for name in names {
+    if not seen.add(name) { return name }
+  }
+
+  none
+}
+
+// A name that differs only in case or in stray spaces would split one player's points in two.
+fn History.check_spellings(self) {
+  var spellings = Map<Text, Text>()
+  for name in @events.flat_map(event => event.players()) + @absences.map(each => each.player) {
+    first = spellings.get_or_insert(unicode.name_key(name), name)
+    if first != name { fail Problem.two_spellings(first, name) }
+  }
+}
+
+fn History.check_absences(self) {
+  var by_player = Map<Text, List<Absence>>()
+  for absence in @absences.sorted_by(each => each.first_day) {
+    edit earlier = by_player.get_or_insert(absence.player, [])
+
+    // With no day between them, the second would replace the first's rank with a faded one.
+    if earlier.last() is some(last) and time.days_between(last.last_day, absence.first_day) <= 1 {
+      fail Problem.absences_meet(absence.player)
+    }
+
+    earlier.push(absence)
+  }
+
+  for event in @events {
+    for player in event.players() {
+      absences = by_player.get(player) else continue
+      if absences.any(
+        each => each.first_day <= event.last_day and event.first_day <= each.last_day
+      ) {
+        fail Problem.entered_while_absent(event.name, player)
+      }
+    }
+  }
+}

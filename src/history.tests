@@ -1,0 +1,63 @@
+import ./samples { away, day, played, rules_json, sample_history, upcoming }
+
+fn with_event(fields: Str) -> Text {
+  "\{\"rules\": {rules_json}, \"events\": [\{\"name\": \"Cup\", \"table\": \"open\", {fields}}]}"
+}
+
+const one_day = `"first_day": "2026-01-06", "last_day": "2026-01-06"`
+
+test "a history is read from JSON" {
+  expect History.from_json(with_event(one_day + `, "finish": [["Ann"], ["Bo", "Cy"]]`))
+    == sample_history([played("Cup", 5, "Ann Bo=Cy")])
+}
+
+test "an event needs days in order, and either entrants or a finish" {
+  fields = each(
+    `"first_day": "2026-01-06", "last_day": "2026-01-05", "finish": [["Ann"]]`,
+    `"first_day": "2026-01-06", "last_day": "2026-01-06"`,
+    `"first_day": "2026-01-06", "last_day": "2026-01-06", "finish": [["Ann"]], "entrants": ["Ann"]`,
+  )
+  expect History.from_json(with_event(fields)) fails json.Error { path: "events[0]", .. }
+}
+
+test "a place can't be empty" {
+  expect History.from_json(with_event(one_day + `, "finish": [["Ann"], []]`)) fails json.Error {
+    path: "events[0].finish[1]",
+    ..,
+  }
+}
+
+fn verdict(events: List<Event>, absences: List<Absence> = []) -> Text {
+  sample_history(events, absences).check() catch problem { return "{problem}" }
+  "accepted"
+}
+
+test "events that would count someone twice, or as two people, are refused" {
+  cup = played("Cup", 5, "Ann Bo")
+  expect verdict([cup, upcoming("Bowl", 9, "Ann Cy")]) == "accepted"
+  expect verdict([cup, cup]) == "two events are named Cup"
+  expect verdict([played("Cup", 5, "Ann Bo=Ann")]) == "Cup: Ann is listed twice"
+  expect verdict([upcoming("Cup", 5, "Bo Bo")]) == "Cup: Bo is listed twice"
+  expect verdict([Event { ..cup, protected: ["Bo", "Bo"] }]) == "Cup: Bo is listed twice"
+  expect verdict([cup, played("Bowl", 9, "ANN")]) == `"Ann" is also spelled "ANN"`
+  expect verdict([cup], [away("Bo ", 7, 8)]) == `"Bo" is also spelled "Bo "`
+}
+
+test "an event can only name a known table, and protect its own players" {
+  cup = played("Cup", 5, "Ann Bo")
+  expect verdict([Event { ..cup, table: "major" }]) == "Cup: there's no table named major"
+  expect verdict([Event { ..cup, protected: ["Cy"] }]) == "Cup: Cy is protected but not entered"
+}
+
+test "nobody plays on any day of an absence" {
+  cup = Event { ..played("Cup", 5, "Ann Bo"), last_day: day(7) }
+  expect verdict([cup], [away("Bo", 0, 4), away("Bo", 8, 9), away("Cy", 0, 9)]) == "accepted"
+  expect verdict([cup], [each(away("Bo", 0, 5), away("Bo", 6, 6), away("Bo", 7, 9))])
+    == "Cup: Bo is on an approved absence"
+}
+
+test "a player's absences need a day between them" {
+  expect verdict([], [away("Bo", 6, 9), away("Bo", 0, 4)]) == "accepted"
+  expect verdict([], [away("Bo", each(0, 3, 5), 9), away("Bo", 0, 4)])
+    == "two absences of Bo overlap or touch, so list them as one"
+}
