@@ -2,11 +2,18 @@
 import big { Nat }
 import ./rules { Count }
 
+// The most that any `count` or fewer of the worths add up to: each is either left out or chosen.
+pub spec fn best_sum(worths: [Int], count: Int) -> Int {
+  if count <= 0 { return 0 }
+  last = worths.last() else return 0
+  others = worths[..worths.size - 1]
+  max(best_sum(others, count), best_sum(others, count - 1) + last)
+}
+
 // Returns the sum of the `count` largest worths, or of all of them if there are fewer.
 pub fn total(take worths: List<Nat>, count: Count) -> Nat {
-  // The ceiling at every bar is at least the best sum, and the lowest ceiling is exactly that.
-  claim every bar: Nat { result.value() <= ceiling(old worths, count, bar.value()) }
-  claim any bar: Nat { result.value() == ceiling(old worths, count, bar.value()) }
+  spec values = (old worths).map(each => each.value())
+  claim result.value() == best_sum(values, count)
 
   worths.sort_with((a, b) => a.compare(b) > 0)
   best = worths.first_items(count)
@@ -17,47 +24,57 @@ pub fn total(take worths: List<Nat>, count: Count) -> Nat {
     sum = sum.add(worth)
   }
 
-  prove every bar: Nat { sum.value() <= ceiling(worths, count, bar.value()) } by {
-    under_ceiling(worths, count, bar.value())
-  }
-
-  spec weakest = if count <= worths.size { worths[count - 1] } else { Nat.zero() }
-  proof meets_ceiling(worths, count, weakest.value())
-  prove sum.value() == ceiling(old worths, count, weakest.value())
+  // Both sums meet the ceiling whose bar is the weakest result that counts.
+  spec sorted = worths.map(each => each.value())
+  spec bar = if count <= sorted.size { sorted[count - 1] } else { 0 }
+  proof first_meet_ceiling(sorted, count, bar)
+  prove ceiling(sorted, count, bar) == ceiling(values, count, bar)
+  prove is_cut(values, count, bar)
+  proof best_meets_ceiling(values, count, bar)
   sum
 }
 
+// One more result, however poor and wherever it comes in the list, never lowers the best sum.
+pub proof fn extra_worth_never_lowers(front: [Int], extra: Int, back: [Int], count: Int) {
+  claim best_sum(front + [extra] + back, count) >= best_sum(front + back, count)
+
+  if back.size > 0 {
+    extra_worth_never_lowers(front, extra, back[..back.size - 1], count)
+    extra_worth_never_lowers(front, extra, back[..back.size - 1], count - 1)
+  }
+}
+
 // A limit on the sum of any `count` worths: that many times the bar, plus all that's above the bar.
-// It describes the best sum without sorting, so it's easy to compare for two lists.
-pub spec fn ceiling(worths: [Nat], count: Int, bar: Int) -> Int {
-  count * bar + worths.sum(worth => max(worth.value() - bar, 0))
+// It doesn't depend on the list's order, so it ties the sorted list to the original.
+spec fn ceiling(worths: [Int], count: Int, bar: Int) -> Int {
+  count * bar + worths.sum(worth => max(worth - bar, 0))
 }
 
-proof fn under_ceiling(worths: [Nat], count: Int, bar: Int) {
-  require count >= 0, bar >= 0
-  claim worths[..min(count, worths.size)].sum(each => each.value()) <= ceiling(worths, count, bar)
-
-  if count > 0 and worths.size > 0 { under_ceiling(worths[1..], count - 1, bar) }
+// The best `count` worths include all that are above the bar, and none that's below it.
+spec fn is_cut(worths: [Int], count: Int, bar: Int) -> Bool {
+  worths.count(worth => worth > bar) <= count
+    and (bar == 0 or count <= worths.count(worth => worth >= bar))
 }
 
-proof fn meets_ceiling(worths: [Nat], count: Int, bar: Int) {
-  require count >= 0, count <= worths.size or bar == 0
-  require every i in 0..worths.size {
-    if i < count { worths[i].value() >= bar } else { worths[i].value() <= bar }
+proof fn first_meet_ceiling(sorted: [Int], count: Int, bar: Int) {
+  require count >= 0, count <= sorted.size or bar == 0
+  require every i in 0..sorted.size {
+    if i < count { sorted[i] >= bar } else { sorted[i] <= bar }
   }
 
-  claim worths[..min(count, worths.size)].sum(each => each.value()) == ceiling(worths, count, bar)
+  claim sorted[..min(count, sorted.size)].sum() == ceiling(sorted, count, bar)
+  claim is_cut(sorted, count, bar)
 
-  if count > 0 and worths.size > 0 { meets_ceiling(worths[1..], count - 1, bar) }
+  if count > 0 and sorted.size > 0 { first_meet_ceiling(sorted[1..], count - 1, bar) }
 }
 
-// One more result, however poor and wherever it comes in the list, never lowers the total.
-pub proof fn extra_result_never_lowers(
-  before: List<Nat>,
-  after: List<Nat>,
-  extra: Nat,
-  count: Count,
-) {
-  require is_permutation(after, before + [extra])
-  claim total(after, count).value() >= total(before, count).value()
+proof fn best_meets_ceiling(worths: [Int], count: Int, bar: Int) {
+  require count >= 0, bar >= 0
+  claim best_sum(worths, count) <= ceiling(worths, count, bar)
+  claim if is_cut(worths, count, bar) { best_sum(worths, count) == ceiling(worths, count, bar) }
+
+  if count > 0 and worths.size > 0 {
+    best_meets_ceiling(worths[..worths.size - 1], count, bar)
+    best_meets_ceiling(worths[..worths.size - 1], count - 1, bar)
+  }
 }
