@@ -59,6 +59,9 @@ pub fn History.from_json(source: [u8]) -> History { json.decode_strict<History>(
 
 pub fn Event.is_played(self) -> Bool { not @finish.is_empty() }
 
+// Returns the number of the day before the event begins, whose rankings it goes by.
+pub fn Event.eve(self) -> Int { @first_day.day_number() - 1 }
+
 pub fn Event.players(self) -> List<Name> {
   if @is_played() { @finish.flat_map(tie => tie) } else { @entrants }
 }
