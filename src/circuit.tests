@@ -1,0 +1,46 @@
+import ./samples { day, played, sample_history, upcoming }
+
+fn Circuit.summary(self, on: Int) -> Text {
+  @standings(day(on)).map(row => "{row.rank} {row.player} {row.points}").join(", ")
+}
+
+test "the standings for a date have what had been played by then" {
+  circuit = Circuit.replay(sample_history([
+    played("Bowl", 10, "Cy Ann"),
+    played("Cup", 0, "Ann Bo Cy"),
+    upcoming("Next", 20, "Ann"),
+  ]))
+  expect circuit.summary(-1) == ""
+  expect circuit.summary(9) == "1 Ann 100, 2 Bo 60, 3 Cy 40"
+  expect circuit.summary(each(10, 20)) == "1 Ann 175, 2 Cy 165, 3 Bo 60"
+  expect circuit.summary(200) == "1 Cy 62 1/2, 2 Ann 37 1/2"
+  expect circuit.summary(210) == ""
+}
+
+test "players who are level share a rank, a division and an invitation" {
+  rows = Circuit.replay(sample_history([played("Cup", 0, "Di Cy=Bo Ann Ed")])).standings(day(0))
+  expect rows.map(row => "{row.rank} {row.player} {row.division else "-"} {row.is_invited}")
+    == ["1 Di A true", "2 Bo A true", "2 Cy A true", "4 Ann B false"]
+}
+
+test "events on the same day don't add to each other's value" {
+  circuit = Circuit.replay(sample_history([played("Noon", 0, "Ann"), played("Night", 0, "Ann")]))
+  expect circuit.summary(0) == "1 Ann 200"
+}
+
+test "the calendar's first and last days work" {
+  first = Date { year: 0, month: 1, day: 1 }
+  last = Date { year: 9999, month: 12, day: 31 }
+  circuit = Circuit.replay(sample_history([
+    Event { ..played("First", 0, "Ann"), first_day: first, last_day: first },
+    Event { ..played("Last", 0, "Bo"), first_day: last, last_day: last },
+  ]))
+  expect circuit.standings(first).map(row => row.player) == ["Ann"]
+  expect circuit.standings(last).map(row => row.player) == ["Bo"]
+}
+
+test "a history that contradicts itself isn't replayed" {
+  expect Circuit.replay(sample_history([
+    played("Cup", 0, "Ann Ann"),
+  ])) fails history.Problem.repeated_player("Cup", "Ann")
+}
