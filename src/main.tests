@@ -1,0 +1,52 @@
+// These tests run the real main on a simulated machine, whose date is 2027-03-01.
+import server/scenarios { CommandResult, run_command, write_file }
+
+const example: Str = embed "../example/circuit.json"
+
+fn with_example(scene: fn()) {
+  scenarios.run(main, autostart: false, files: [("c.json", example)], scene)
+}
+
+fn printed(table: Str) -> CommandResult { CommandResult { stdout: "{table}\n" } }
+
+fn refused(exit_code: Int, message: Str) -> CommandResult {
+  CommandResult { exit_code, stderr: "pinrank: {message}\n" }
+}
+
+test "standings are printed rounded, or exactly" with scenarios {
+  with_example(() => {
+    expect run_command("standings c.json --on 2025-01-26") == printed("""
+      Standings on 2025-01-26
+      Rank  Player  Points  Division  Invited
+         1  Dara    128.00  A         yes
+         2  Ana      89.60  A         yes
+         3  Ben      64.00  A         yes
+         4  Cleo     33.07  A         yes
+         4  Eli      33.07  A         yes
+         4  Finn     33.07  A         yes
+         7  Gus      12.80  B         no
+      """)
+    expect run_command("standings c.json --on 2025-01-26 --exact").stdout
+      .contains("Finn    33 1/15")
+    expect run_command("standings c.json --on 2025-01-25")
+      == printed("Nobody has points on 2025-01-25.")
+  })
+}
+
+test "the date is today unless it's given" with scenarios {
+  with_example(() => {
+    expect run_command("standings c.json") == run_command("standings c.json --on 2027-03-01")
+  })
+}
+
+test "a bad history exits with 1, and a bad command line or a missing file with 2" with scenarios {
+  with_example(() => {
+    write_file("twice.json", example.replace(`["Dara"], ["Ana"]`, `["Dara"], ["Dara"]`))
+    expect run_command("standings twice.json") == refused(1, "Frostbite 2025: Dara is listed twice")
+    write_file("zero.json", example.replace(`"invitations": 4`, `"invitations": 0`))
+    expect run_command("standings zero.json")
+      == refused(1, `"rules.invitations": must be at least 1`)
+    expect run_command("standings x") == refused(2, `"x": no such file or folder`)
+    expect run_command("standings c.json --on 2027-02-30").exit_code == 2
+  })
+}
