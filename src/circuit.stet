@@ -1,10 +1,12 @@
 // The library's front door: replay a History once, and then ask the Circuit about any date.
+import big { Nat }
 import time { Date }
+import unicode
 import ./fraction { Fraction }
 import ./history { Event, History }
 import ./ledger { Ledger }
 import ./ranking { ranking_on }
-import ./rules { Count, Rank }
+import ./rules { Count, Percent, Rank }
 import ./scale { Scale }
 
 pub type Circuit {
@@ -36,4 +38,44 @@ pub fn Circuit.standings(self, date: Date) -> List<Standing> {
     division: @ledger.rules.division(row.rank),
     is_invited: @ledger.rules.is_invited(row.rank),
   })
+}
+
+pub data UnknownEvent { name: Text }
+
+pub UnknownEvent is Shown {
+  fn text(self) -> Text { "there's no event named {@name}" }
+}
+
+pub fn Circuit.event(self, name: Str) -> read Event {
+  key = unicode.name_key(name)
+  @events.first_where(event => unicode.name_key(event.name) == key) else fail UnknownEvent { name }
+}
+
+// `adds` is the player's part in the event's value, and `points` is what they won, before fading.
+pub data Payout { place: Rank, is_tied: Bool, player: Text, adds: Percent, points: Fraction }
+
+// Returns the percentage of its table that an event pays. If it's still to be played, that assumes
+// that its entrants all come, and have no more results before then.
+pub fn Circuit.value(self, event_name: Str) -> Nat { @ledger.event_value(@event(event_name)) }
+
+// Returns what each player won at an event, from first place to last.
+pub fn Circuit.payouts(self, event_name: Str) -> List<Payout> {
+  event = @event(event_name)
+  var payouts = List<Payout>()
+  for tie in event.finish {
+    place = payouts.size + 1
+    for player in tie {
+      won = @ledger.results.get(player)?.first_where(each => each.event == event.name)
+        else panic("every event was recorded")
+      payouts.push(Payout {
+        place,
+        is_tied: tie.size > 1,
+        player,
+        adds: @ledger.strength(player, event.eve()),
+        points: @ledger.scale.points(won.award.worth(100)),
+      })
+    }
+  }
+
+  payouts
 }

@@ -44,3 +44,13 @@ test "a history that contradicts itself isn't replayed" {
     played("Cup", 0, "Ann Ann"),
   ])) fails history.Problem.repeated_player("Cup", "Ann")
 }
+
+test "an event's payouts show each player's place, part in its value and points" {
+  circuit =
+    Circuit.replay(sample_history([played("Cup", 0, "Ann Bo"), played("Bowl", 9, "Cy Bo=Di Ann")]))
+  expect "{circuit.value("bowl")}" == "135"
+  expect circuit.payouts("Bowl")
+      .map(row => "{row.place} {row.is_tied} {row.player} {row.adds} {row.points}")
+    == ["1 false Cy 0 135", "2 true Bo 10 67 1/2", "2 true Di 0 67 1/2", "4 false Ann 25 27"]
+  expect circuit.payouts("Plate") fails UnknownEvent { name: "Plate" }
+}

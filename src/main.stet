@@ -15,7 +15,8 @@ data Options {
 }
 
 type Command =
-  | standings(file: cli.File, When)  // print the standings
+  | standings(file: cli.File, When)       // print the standings
+  | results(file: cli.File, event: Text)  // print an event's value, and what each player won
 
 data When {
   on: Date?,  // the day to report on, which is today if it's left out
@@ -34,6 +35,7 @@ fn answer(options: Options) -> Text {
   style: report.Style = if options.exact { :exact } else { :rounded }
   match options.command {
     :standings(file, when) => report.standings(load(file), or_today(when.on), style)
+    :results(file, event) => report.results(load(file), event, style)
   }
 }
 

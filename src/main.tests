@@ -50,3 +50,20 @@ test "a bad history exits with 1, and a bad command line or a missing file with 
     expect run_command("standings c.json --on 2027-02-30").exit_code == 2
   })
 }
+
+test "an event's results show its value and its ties" with scenarios {
+  with_example(() => {
+    expect run_command(`results c.json "Spring Tilt"`) == printed("""
+      Spring Tilt, 2025-04-12: worth 69% of the local table
+      Place  Player  Adds  Points
+          1  Dara      5%   69.00
+         =2  Ben       5%   41.40
+         =2  Cleo      2%   41.40
+          4  Ana       5%   24.15
+          5  Gus       2%   13.80
+      """)
+    expect run_command(`results c.json "Frostbite 2027"`).stdout
+      .ends_with("hasn't been played yet.\n")
+    expect run_command("results c.json Nope") == refused(1, "there's no event named Nope")
+  })
+}

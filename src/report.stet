@@ -1,4 +1,5 @@
 // The library's answers as plain-text tables.
+import printf
 import time { Date }
 import unicode { format_table }
 import ./circuit { Circuit }
@@ -34,4 +35,27 @@ pub fn standings(circuit: Circuit, date: Date, style: Style) -> Text {
   }
 
   "Standings on {date}\n" + format_table(rows, [:right, :left, :right])
+}
+
+// Returns the line that introduces a report on one event.
+fn heading(circuit: Circuit, event_name: Str) -> Text {
+  event = circuit.event(event_name)
+  line =
+    "{event.name}, {event.first_day}: worth {circuit.value(event_name)}% of the {event.table} table"
+  "{printf.replace_control_chars(line)}\n"
+}
+
+pub fn results(circuit: Circuit, event_name: Str, style: Style) -> Text {
+  payouts = circuit.payouts(event_name)
+  if payouts.is_empty() {
+    return heading(circuit, event_name) + "It hasn't been played yet.\n"
+  }
+
+  var rows: List<List<Text>> = [["Place", "Player", "Adds", "Points"]]
+  for row in payouts {
+    tie_mark = if row.is_tied { "=" } else { "" }
+    rows.push(["{tie_mark}{row.place}", row.player, "{row.adds}%", style.show(row.points)])
+  }
+
+  heading(circuit, event_name) + format_table(rows, [:right, :left, :right, :right])
 }
