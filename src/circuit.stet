@@ -5,6 +5,7 @@ import unicode
 import ./fraction { Fraction }
 import ./history { Event, History }
 import ./ledger { Ledger }
+import ./protection { Protection, Protections }
 import ./ranking { ranking_on }
 import ./rules { Count, Percent, Rank }
 import ./scale { Scale }
@@ -12,19 +13,29 @@ import ./scale { Scale }
 pub type Circuit {
   pub readonly events: List<Event>,  // in order of their first days, and then of their names
   ledger: Ledger,
+  protections: Protections,
 }
 
-// Fails if the history contradicts itself.
+// Fails if the history contradicts itself, or uses a protected rank that the rules don't allow.
 pub fn Circuit.replay(take history: History) -> Circuit {
   history.check()
-  History { rules, events, .. } = take history
+  History { rules, events, absences } = take history
   in_order = events.sorted_by(event => (event.first_day, event.name[..]))
   tie_sizes = in_order.flat_map(event => event.finish.map(tie => Count(tie.size)))
 
   // Small sizes go first, since they then divide out of the larger ones and keep the scale small.
   var ledger = Ledger.new(rules, Scale.new(tie_sizes.sorted()))
   for event in in_order { ledger.record(event) }
-  Circuit { events: in_order, ledger }
+
+  var protections = Protections.new(absences.map(absence => {
+    eve = ranking_on(ledger, absence.first_day.day_number() - 1)
+    rank = eve.first_where(row => row.player == absence.player)?.rank
+    Protection.new(absence, rank, ledger.rules.protection)
+  }))
+
+  for event in in_order { protections.enter(event) }
+
+  Circuit { events: in_order, ledger, protections }
 }
 
 pub data Standing { rank: Rank, player: Text, points: Fraction, division: Text?, is_invited: Bool }
@@ -38,6 +49,28 @@ pub fn Circuit.standings(self, date: Date) -> List<Standing> {
     division: @ledger.rules.division(row.rank),
     is_invited: @ledger.rules.is_invited(row.rank),
   })
+}
+
+pub data ProtectedRank { player: Text, rank: Rank, entries_left: Size, days_left: Size }
+
+// Returns the protected ranks that are in force on `date` and have entries left, best first.
+pub fn Circuit.protected_ranks(self, date: Date) -> List<ProtectedRank> {
+  var found = List<ProtectedRank>()
+  for player, _ in @protections.by_player {
+    protection = @protections.latest(player, date) else continue
+    rank = protection.rank else continue
+    entries_left = protection.entries_left(date)
+    if protection.refusal(date) is none and entries_left > 0 {
+      found.push(ProtectedRank {
+        player,
+        rank,
+        entries_left,
+        days_left: protection.days_left(date),
+      })
+    }
+  }
+
+  found.sorted_by(row => (row.rank, row.player[..]))
 }
 
 pub data UnknownEvent { name: Text }

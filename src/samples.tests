@@ -46,3 +46,7 @@ pub fn away(player: Name, from: Int, through: Int) -> Absence {
 pub fn sample_history(take events: List<Event>, take absences: List<Absence> = []) -> History {
   History { rules: sample_rules(), events, absences }
 }
+
+pub fn protecting(player: Name, take event: Event) -> Event {
+  Event { ..event, protected: [player] }
+}

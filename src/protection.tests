@@ -1,0 +1,60 @@
+import ./circuit { Circuit }
+import ./samples { away, day, played, protecting, sample_history, upcoming }
+
+// Ann and Bo are first and second on day 0, and have no points left by day 200.
+fn after_cup(later: List<Event>, absences: List<Absence>) -> Circuit {
+  Circuit.replay(sample_history([played("Cup", 0, "Ann Bo")] + later, absences))
+}
+
+// Returns why Bo can't enter events on these days on a protected rank.
+fn verdict(days: [Int], absences: List<Absence>) -> Text {
+  _ = after_cup(
+    days.map(on => protecting("Bo", upcoming("Day {on}", on, "Bo"))),
+    absences,
+  ) catch e {
+    return "{e}"
+  }
+
+  "accepted"
+}
+
+test "a protected rank is good for a few entries, soon after the return" {
+  absent: List<Absence> = [away("Bo", 10, 300)]
+  expect verdict([301, 390], absent) == "accepted"
+  expect verdict([391], absent) == "Day 391: Bo has been back for too long to use a protected rank"
+  expect verdict([303, 301, 302], absent) == "Day 303: Bo has no protected entries left"
+  expect verdict([9], absent) == "Day 9: Bo isn't back from an approved absence"
+  expect verdict([301], []) == "Day 301: Bo isn't back from an approved absence"
+  expect verdict([301], [away("Bo", 201, 300)]) == "Day 301: Bo had no rank to protect"
+  expect verdict([301], [away("Bo", 200, 300)]) == "accepted"
+}
+
+test "each absence has its own entries, and unused ones don't carry over" {
+  absent: List<Absence> = [away("Bo", 30, 40), away("Bo", 10, 20)]
+  expect verdict([21, 22, 41, 42], absent) == "accepted"
+  expect verdict([41, 42, 43], absent) == "Day 43: Bo has no protected entries left"
+}
+
+fn Circuit.in_force(self, on: Int) -> Text {
+  @protected_ranks(day(on))
+    .map(row => "{row.player} at {row.rank}: {row.entries_left} in {row.days_left} days")
+    .join(", ")
+}
+
+test "the protected ranks for a date count the entries made by then" {
+  circuit = after_cup(
+    [protecting("Bo", played("A", 305, "Bo")), protecting("Bo", played("B", 310, "Bo"))],
+    [away("Bo", 10, 300), away("Ann", 10, 300)],
+  )
+  expect circuit.in_force(300) == ""
+  expect circuit.in_force(301) == "Ann at 1: 2 in 89 days, Bo at 2: 2 in 89 days"
+  expect circuit.in_force(305) == "Ann at 1: 2 in 85 days, Bo at 2: 1 in 85 days"
+  expect circuit.in_force(390) == "Ann at 1: 2 in 0 days"
+  expect circuit.in_force(391) == ""
+}
+
+test "a protected rank changes nobody's points or rank" {
+  back = played("Back", 301, "Cy Bo")
+  expect after_cup([protecting("Bo", back)], [away("Bo", 10, 300)]).standings(day(301))
+    == after_cup([back], []).standings(day(301))
+}
