@@ -112,3 +112,31 @@ pub fn Circuit.payouts(self, event_name: Str) -> List<Payout> {
 
   payouts
 }
+
+// `rank` is the one that the player enters on, which decides the division and the invitation.
+pub data Entry { player: Text, rank: Rank?, is_protected: Bool, division: Text?, is_invited: Bool }
+
+// Returns an event's players by their ranks on its eve, best first. One who uses a protected rank
+// gets the better of that and their own, and comes after anyone who holds the same rank outright.
+pub fn Circuit.entries(self, event_name: Str) -> List<Entry> {
+  event = @event(event_name)
+  own_ranks = Map.of(ranking_on(@ledger, event.eve()), row => (row.player, row.rank))
+  entries = event.players().map(player => {
+    var rank: Rank? = own_ranks.get(player), is_protected = false
+    if event.protected.has(player) {
+      kept = @protections.latest(player, event.first_day)?.rank else panic("the replay allowed it")
+      is_protected = rank is not some(own) or kept < own
+      if is_protected { rank = kept }
+    }
+
+    Entry {
+      player,
+      rank,
+      is_protected,
+      division: @ledger.rules.division(rank),
+      is_invited: @ledger.rules.is_invited(rank),
+    }
+  })
+
+  entries.sorted_by(row => (row.rank is none, row.rank else 1, row.is_protected, row.player[..]))
+}

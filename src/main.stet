@@ -17,6 +17,7 @@ data Options {
 type Command =
   | standings(file: cli.File, When)       // print the standings
   | results(file: cli.File, event: Text)  // print an event's value, and what each player won
+  | entries(file: cli.File, event: Text)  // print an event's players by the ranks they enter on
 
 data When {
   on: Date?,  // the day to report on, which is today if it's left out
@@ -36,6 +37,7 @@ fn answer(options: Options) -> Text {
   match options.command {
     :standings(file, when) => report.standings(load(file), or_today(when.on), style)
     :results(file, event) => report.results(load(file), event, style)
+    :entries(file, event) => report.entries(load(file), event)
   }
 }
 

@@ -67,3 +67,26 @@ test "an event's results show its value and its ties" with scenarios {
     expect run_command("results c.json Nope") == refused(1, "there's no event named Nope")
   })
 }
+
+test "protected ranks are shown under the standings, and in an entry list" with scenarios {
+  with_example(() => {
+    expect run_command("standings c.json --on 2027-01-09").stdout.ends_with("""
+      Protected ranks
+      Rank  Player  Entries left  Days left
+         1  Dara               1        140
+
+      """)
+    expect run_command(`entries c.json "Frostbite 2027"`) == printed("""
+      Frostbite 2027, 2027-01-30: worth 92% of the major table
+      Rank  Player            Division  Invited
+         1  Ana               A         yes
+         1  Dara (protected)  A         yes
+         3  Finn              A         yes
+         4  Ben               A         yes
+         5  Cleo              A         no
+         6  Hana              B         no
+         8  Gus               B         no
+         -  Ivo               B         no
+      """)
+  })
+}

@@ -58,3 +58,25 @@ test "a protected rank changes nobody's points or rank" {
   expect after_cup([protecting("Bo", back)], [away("Bo", 10, 300)]).standings(day(301))
     == after_cup([back], []).standings(day(301))
 }
+
+fn Circuit.entry_list(self, event_name: Str) -> Text {
+  @entries(event_name)
+    .map(
+      row => "{row.player} {row.rank else 0} {row.is_protected} {row.division else "-"} {row.is_invited}"
+    )
+    .join(", ")
+}
+
+test "a protected rank decides the entry order, the division and the invitation" {
+  summer = played("Summer", 250, "Cy Di Ed")
+  next = upcoming("Next", 301, "Al Ed Bo Di")
+  expect after_cup([summer, protecting("Bo", next)], [away("Bo", 10, 300)]).entry_list("Next")
+    == "Di 2 false A true, Bo 2 true A true, Ed 3 false B false, Al 0 false B false"
+  expect after_cup([summer, next], [away("Bo", 10, 300)]).entry_list("Next")
+    == "Di 2 false A true, Ed 3 false B false, Al 0 false B false, Bo 0 false B false"
+}
+
+test "a player who has climbed past a protected rank enters on their own" {
+  later: List<Event> = [played("Back", 301, "Bo"), protecting("Bo", upcoming("Next", 302, "Bo"))]
+  expect after_cup(later, [away("Bo", 10, 300)]).entry_list("Next") == "Bo 1 false A true"
+}

@@ -20,6 +20,10 @@ fn yes_or_no(answer: Bool) -> Text {
 }
 
 pub fn standings(circuit: Circuit, date: Date, style: Style) -> Text {
+  ranks(circuit, date, style) + protected_ranks(circuit, date)
+}
+
+fn ranks(circuit: Circuit, date: Date, style: Style) -> Text {
   ranked = circuit.standings(date)
   if ranked.is_empty() { return "Nobody has points on {date}.\n" }
 
@@ -35,6 +39,18 @@ pub fn standings(circuit: Circuit, date: Date, style: Style) -> Text {
   }
 
   "Standings on {date}\n" + format_table(rows, [:right, :left, :right])
+}
+
+fn protected_ranks(circuit: Circuit, date: Date) -> Text {
+  in_force = circuit.protected_ranks(date)
+  if in_force.is_empty() { return "" }
+
+  var rows: List<List<Text>> = [["Rank", "Player", "Entries left", "Days left"]]
+  for row in in_force {
+    rows.push(["{row.rank}", row.player, "{row.entries_left}", "{row.days_left}"])
+  }
+
+  "\nProtected ranks\n" + format_table(rows, [:right, :left, :right, :right])
 }
 
 // Returns the line that introduces a report on one event.
@@ -58,4 +74,15 @@ pub fn results(circuit: Circuit, event_name: Str, style: Style) -> Text {
   }
 
   heading(circuit, event_name) + format_table(rows, [:right, :left, :right, :right])
+}
+
+pub fn entries(circuit: Circuit, event_name: Str) -> Text {
+  var rows: List<List<Text>> = [["Rank", "Player", "Division", "Invited"]]
+  for row in circuit.entries(event_name) {
+    rank = if row.rank is some(held) { "{held}" } else { "-" }
+    player = if row.is_protected { "{row.player} (protected)" } else { row.player }
+    rows.push([rank, player, row.division else "-", yes_or_no(row.is_invited)])
+  }
+
+  heading(circuit, event_name) + format_table(rows, [:right])
 }
