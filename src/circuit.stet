@@ -2,6 +2,7 @@
 import big { Nat }
 import time { Date }
 import unicode
+import ./fading { Defense }
 import ./fraction { Fraction }
 import ./history { Event, History }
 import ./ledger { Ledger }
@@ -139,4 +140,11 @@ pub fn Circuit.entries(self, event_name: Str) -> List<Entry> {
   })
 
   entries.sorted_by(row => (row.rank is none, row.rank else 1, row.is_protected, row.player[..]))
+}
+
+// Returns what players will lose after `today` and through `last_day`, if they don't play again.
+pub fn Circuit.defenses(self, today: Date, last_day: Date) -> List<Defense> {
+  require today <= last_day
+
+  fading.defenses(@ledger, today, last_day)
 }

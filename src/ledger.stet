@@ -37,6 +37,16 @@ pub fn Ledger.record(edit self, event: Event) {
   }
 }
 
+// Returns the ledger as it stood at the end of `day`, to see what follows if nobody plays again.
+pub fn Ledger.as_of(self, day: Int) -> Ledger {
+  var known = Ledger.new(@rules, @scale)
+  for player, results in @results {
+    known.results[player] = results.filter(each => each.ended <= day)
+  }
+
+  known
+}
+
 // Returns the ticks that each of a player's live results is worth at the end of `day`. A result
 // that isn't in yet, or has faded away, is left out.
 pub fn Ledger.worths(self, player: Str, day: Int) -> List<Nat> {

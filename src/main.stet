@@ -7,6 +7,7 @@ import zone
 import ./circuit { Circuit }
 import ./history { History }
 import ./report
+import ./rules { Days }
 
 // Ranks the players of a pinball circuit, from a JSON file of its rules, events and absences.
 data Options {
@@ -18,13 +19,26 @@ type Command =
   | standings(file: cli.File, When)       // print the standings
   | results(file: cli.File, event: Text)  // print an event's value, and what each player won
   | entries(file: cli.File, event: Text)  // print an event's players by the ranks they enter on
+  | fading(file: cli.File, Window)        // print the points that are about to fade
 
 data When {
   on: Date?,  // the day to report on, which is today if it's left out
 }
 
+data Window {
+  on: Date?,        // the day to look ahead from, which is today if it's left out
+  days: Days = 90,  // how many days to look ahead
+}
+
+type PastCalendar {}
+
+PastCalendar is Shown {
+  fn text(self) -> Text { "--days reaches past the year 9999" }
+}
+
 Options is cli.Cli { command as "COMMAND" }
 When is cli.Cli { on as "--on DATE" }
+Window is cli.Cli { on as "--on DATE" }
 
 fn load(file: cli.File) -> Circuit { Circuit.replay(History.from_json(io.read(file.path()))) }
 
@@ -38,6 +52,11 @@ fn answer(options: Options) -> Text {
     :standings(file, when) => report.standings(load(file), or_today(when.on), style)
     :results(file, event) => report.results(load(file), event, style)
     :entries(file, event) => report.entries(load(file), event)
+    :fading(file, window) => {
+      today = or_today(window.on)
+      last_day = today.plus_days(window.days) else fail PastCalendar {}
+      report.fading(load(file), today, last_day, style)
+    }
   }
 }
 
@@ -49,7 +68,7 @@ fn main() -> u8 {
   options = cli.read<Options>("pinrank") catch e { return cli.report(e) }
   text = answer(options) catch e {
     return match e {
-      io.Error(_) | zone.UnknownZone(_) => complain(2, "{e}")
+      io.Error(_) | zone.UnknownZone(_) | PastCalendar(_) => complain(2, "{e}")
       else => complain(1, "{e}")
     }
   }

@@ -90,3 +90,22 @@ test "protected ranks are shown under the standings, and in an entry list" with 
       """)
   })
 }
+
+test "the fading report lists each drop, and the total that it leaves" with scenarios {
+  with_example(() => {
+    expect run_command("fading c.json --on 2026-04-01 --days 30") == printed("""
+      Points to defend after 2026-04-01, through 2026-05-01
+      Rank  Player  Points  To defend  Fades on    Result        From     To   Total
+         1  Ana     214.95      12.08  2026-04-12  Spring Tilt  24.15  12.08  202.88
+         2  Cleo    160.13      20.70  2026-04-12  Spring Tilt  41.40  20.70  139.43
+         3  Dara    133.00      34.50  2026-04-12  Spring Tilt  69.00  34.50   98.50
+         4  Ben     124.50      20.70  2026-04-12  Spring Tilt  41.40  20.70  103.80
+         6  Gus      45.75       6.90  2026-04-12  Spring Tilt  13.80   6.90   38.85
+      """)
+    expect run_command("fading c.json --on 2027-01-09 --days 15")
+      == printed("Nobody has points to defend after 2027-01-09, through 2027-01-24.")
+    expect run_command("fading c.json --days 3000000")
+      == refused(2, "--days reaches past the year 9999")
+    expect run_command("fading c.json --days 0").exit_code == 2
+  })
+}

@@ -86,3 +86,38 @@ pub fn entries(circuit: Circuit, event_name: Str) -> Text {
 
   heading(circuit, event_name) + format_table(rows, [:right])
 }
+
+pub fn fading(circuit: Circuit, today: Date, last_day: Date, style: Style) -> Text {
+  require today <= last_day
+
+  window = "after {today}, through {last_day}"
+  defenses = circuit.defenses(today, last_day)
+  if defenses.is_empty() { return "Nobody has points to defend {window}.\n" }
+
+  var rows: List<List<Text>> = [
+    ["Rank", "Player", "Points", "To defend", "Fades on", "Result", "From", "To", "Total"],
+  ]
+  for row in defenses {
+    var lead: List<Text> = [
+      "{row.rank}",
+      row.player,
+      style.show(row.points),
+      style.show(row.to_defend),
+    ]
+    for fade in row.fades {
+      rows.push(
+        lead + [
+          "{fade.date}",
+          fade.event,
+          style.show(fade.before),
+          style.show(fade.after),
+          style.show(fade.total),
+        ]
+      )
+      lead = ["", "", "", ""]
+    }
+  }
+
+  "Points to defend {window}\n"
+    + format_table(rows, [:right, :left, :right, :right, :left, :left, :right, :right, :right])
+}
