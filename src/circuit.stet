@@ -10,6 +10,7 @@ import ./protection { Protection, Protections }
 import ./ranking { ranking_on }
 import ./rules { Count, Percent, Rank }
 import ./scale { Scale }
+import ./target { Chase }
 
 pub type Circuit {
   pub readonly events: List<Event>,  // in order of their first days, and then of their names
@@ -147,4 +148,9 @@ pub fn Circuit.defenses(self, today: Date, last_day: Date) -> List<Defense> {
   require today <= last_day
 
   fading.defenses(@ledger, today, last_day)
+}
+
+// Returns the finish that each of an event's players needs, to reach `today`'s invitation line.
+pub fn Circuit.chase(self, event_name: Str, today: Date) -> Chase {
+  target.chase(@ledger, @event(event_name), today)
 }

@@ -16,10 +16,11 @@ data Options {
 }
 
 type Command =
-  | standings(file: cli.File, When)       // print the standings
+  | standings(file: cli.File, When)  // print the standings
   | results(file: cli.File, event: Text)  // print an event's value, and what each player won
   | entries(file: cli.File, event: Text)  // print an event's players by the ranks they enter on
-  | fading(file: cli.File, Window)        // print the points that are about to fade
+  | fading(file: cli.File, Window)  // print the points that are about to fade
+  | target(file: cli.File, event: Text, When)  // print the finishes that reach the invitation line
 
 data When {
   on: Date?,  // the day to report on, which is today if it's left out
@@ -57,6 +58,7 @@ fn answer(options: Options) -> Text {
       last_day = today.plus_days(window.days) else fail PastCalendar {}
       report.fading(load(file), today, last_day, style)
     }
+    :target(file, event, when) => report.target(load(file), event, or_today(when.on), style)
   }
 }
 

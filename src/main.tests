@@ -109,3 +109,25 @@ test "the fading report lists each drop, and the total that it leaves" with scen
     expect run_command("fading c.json --days 0").exit_code == 2
   })
 }
+
+test "the target report gives each entrant's finish" with scenarios {
+  with_example(() => {
+    expect run_command(`target c.json "Frostbite 2027" --on 2027-01-09`) == printed("""
+      Frostbite 2027, 2027-01-30: worth 92% of the major table
+      Invitation line on 2027-01-09: 157.10 points
+      Player  Without it  With a win  Finish needed
+      Ana         164.80      334.00  none
+      Finn        120.68      291.90  top 4
+      Ben         120.25      283.55  top 4
+      Cleo        114.17      277.47  top 4
+      Hana        106.94      278.17  top 4
+      Dara         61.45      245.45  top 2
+      Gus          59.48      235.28  top 2
+      Ivo           0.00      184.00  win
+      """)
+    expect run_command(`target c.json "Frostbite 2027"`)
+      == refused(1, "Frostbite 2027 is over by the end of 2027-03-01")
+    expect run_command(`target c.json "Frostbite 2025" --on 2025-01-01`).stdout
+      .contains("Invitation line on 2025-01-01: any points at all")
+  })
+}

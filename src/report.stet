@@ -1,9 +1,11 @@
 // The library's answers as plain-text tables.
+import big { Nat }
 import printf
 import time { Date }
 import unicode { format_table }
 import ./circuit { Circuit }
 import ./fraction { Fraction }
+import ./history { Event }
 
 // How points are printed: to two decimal places, or as exact fractions.
 pub type Style = rounded | exact
@@ -54,18 +56,15 @@ fn protected_ranks(circuit: Circuit, date: Date) -> Text {
 }
 
 // Returns the line that introduces a report on one event.
-fn heading(circuit: Circuit, event_name: Str) -> Text {
-  event = circuit.event(event_name)
-  line =
-    "{event.name}, {event.first_day}: worth {circuit.value(event_name)}% of the {event.table} table"
+fn heading(event: Event, value: Nat) -> Text {
+  line = "{event.name}, {event.first_day}: worth {value}% of the {event.table} table"
   "{printf.replace_control_chars(line)}\n"
 }
 
 pub fn results(circuit: Circuit, event_name: Str, style: Style) -> Text {
+  title = heading(circuit.event(event_name), circuit.value(event_name))
   payouts = circuit.payouts(event_name)
-  if payouts.is_empty() {
-    return heading(circuit, event_name) + "It hasn't been played yet.\n"
-  }
+  if payouts.is_empty() { return title + "It hasn't been played yet.\n" }
 
   var rows: List<List<Text>> = [["Place", "Player", "Adds", "Points"]]
   for row in payouts {
@@ -73,10 +72,11 @@ pub fn results(circuit: Circuit, event_name: Str, style: Style) -> Text {
     rows.push(["{tie_mark}{row.place}", row.player, "{row.adds}%", style.show(row.points)])
   }
 
-  heading(circuit, event_name) + format_table(rows, [:right, :left, :right, :right])
+  title + format_table(rows, [:right, :left, :right, :right])
 }
 
 pub fn entries(circuit: Circuit, event_name: Str) -> Text {
+  title = heading(circuit.event(event_name), circuit.value(event_name))
   var rows: List<List<Text>> = [["Rank", "Player", "Division", "Invited"]]
   for row in circuit.entries(event_name) {
     rank = if row.rank is some(held) { "{held}" } else { "-" }
@@ -84,7 +84,7 @@ pub fn entries(circuit: Circuit, event_name: Str) -> Text {
     rows.push([rank, player, row.division else "-", yes_or_no(row.is_invited)])
   }
 
-  heading(circuit, event_name) + format_table(rows, [:right])
+  title + format_table(rows, [:right])
 }
 
 pub fn fading(circuit: Circuit, today: Date, last_day: Date, style: Style) -> Text {
@@ -120,4 +120,29 @@ pub fn fading(circuit: Circuit, today: Date, last_day: Date, style: Style) -> Te
 
   "Points to defend {window}\n"
     + format_table(rows, [:right, :left, :right, :right, :left, :left, :right, :right, :right])
+}
+
+pub fn target(circuit: Circuit, event_name: Str, today: Date, style: Style) -> Text {
+  chase = circuit.chase(event_name, today)
+  line = if chase.line is some(points) {
+    "{style.show(points)} points"
+  } else {
+    "any points at all"
+  }
+
+  var rows: List<List<Text>> = [["Player", "Without it", "With a win", "Finish needed"]]
+  for row in chase.targets {
+    need = match row.need {
+      :nothing => "none"
+      :place(1) => "win"
+      :place(worst) => "top {worst}"
+      :out_of_reach => "out of reach"
+    }
+
+    rows.push([row.player, style.show(row.held), style.show(row.with_win), need])
+  }
+
+  heading(circuit.event(event_name), chase.value)
+    + "Invitation line on {today}: {line}\n"
+    + format_table(rows, [:left, :right, :right])
 }
