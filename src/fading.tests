@@ -44,3 +44,8 @@ test "a step may lie beyond the calendar" {
   history = History { rules: Rules { ..sample_rules(), fading }, events: [played("Cup", 0, "Ann")] }
   expect summary(history, 0, 2_000_000).is_empty()
 }
+
+test "a result that won nothing isn't listed as fading" {
+  history = sample_history([played("Cup", 0, "Ann"), played("Flop", 0, "Bo Cy Di Ed Ann")])
+  expect summary(history, 90, 120).has("Ann defends 50 of 100: Cup 100 to 50 on 100 leaves 50")
+}

@@ -129,5 +129,9 @@ test "the target report gives each entrant's finish" with scenarios {
       == refused(1, "Frostbite 2027 is over by the end of 2027-03-01")
     expect run_command(`target c.json "Frostbite 2025" --on 2025-01-01`).stdout
       .contains("Invitation line on 2025-01-01: any points at all")
+
+    write_file("one.json", example.replace(`"invitations": 4`, `"invitations": 1`))
+    expect run_command(`target one.json "Frostbite 2027" --on 2027-01-09`).stdout
+      .ends_with("184.00  out of reach\n")
   })
 }
