@@ -24,3 +24,26 @@
 4. Nobody is ranked below, or left uninvited in favor of, a player with fewer points.
 5. A protected rank is used only after an approved absence, and no more often than allowed.
 6. The finish that I'm told I need does reach today's line, and no worse finish does.
+
+## Other rules that a user would notice
+
+- Standings are for the end of their date. A result counts from its event's last day.
+- Only a player with more than 0 points has a rank. One without is in the last division.
+- Everyone who's tied at the last invited rank is invited, so there can be more than `invitations`.
+- The invitation line is the total at that rank, and matching it is enough. While fewer players
+  than that have points, any points are enough. Protected ranks don't move it.
+- A finish that's needed is an untied one, and assumes that all the listed entrants come.
+- `fading` and `target` use only results that were in by their date. `entries` and `results` use
+  the whole file, so for an event that's still to come they assume no other results before it.
+- `fading` leaves out a player whose total won't fall, as when only an uncounted result fades.
+- A player on a protected rank enters on the better of that and their own, and spends an entry
+  either way. So does one who's listed for an event that hasn't been played.
+- "Entries left" on a date counts the events that had begun by then, and not later bookings.
+- A new absence ends the protected rank from the one before, and unused entries are lost.
+- Results keep fading during an absence.
+- An entry list says who's invited, but an uninvited player's result isn't refused.
+- The whole file is refused if it has an unknown field, two events of one name, a player twice in
+  an event, names that differ only in case or outer spaces, a player entered during an absence, two
+  absences of a player with no day between them, or a protected entry that the rules don't allow.
+- So are rules in which a worse place pays more, a fading step keeps no less than the one before,
+  or a higher band adds less.
