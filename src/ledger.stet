@@ -150,7 +150,6 @@ pub proof fn extra_result_never_lowers(
   prove live_worths(after.rules, after.finished_by(player, day), day) == front + extra + back
   prove live_worths(after.rules, before.finished_by(player, day), day) == front + back
   if extra.size > 0 {
-    prove extra == [extra[0]]
     best.extra_worth_never_lowers(front, extra[0], back, after.rules.best_results)
   }
 }

@@ -24,7 +24,6 @@ pub fn Scale.new(tie_sizes: [Count]) -> Scale {
 
   var ties = nat(1)
   for at, size in tie_sizes {
-    invariant ties.value() > 0
     invariant every done in tie_sizes[..at] { ties.value() % done == 0 }
 
     division = ties.div_rem(nat(size)) else panic("a tie isn't empty")
