@@ -80,3 +80,34 @@ test "a player who has climbed past a protected rank enters on their own" {
   later: List<Event> = [played("Back", 301, "Bo"), protecting("Bo", upcoming("Next", 302, "Bo"))]
   expect after_cup(later, [away("Bo", 10, 300)]).entry_list("Next") == "Bo 1 false A true"
 }
+
+fn lasting_through(last: Int, take event: Event) -> Event { Event { ..event, last_day: day(last) } }
+
+test "an entry list goes by the eve, and not by the event's own results" {
+  bowl = lasting_through(each(5, 7), played("Bowl", 5, "Cy Di Bo"))
+  expect after_cup([bowl], []).entry_list("Bowl")
+    == "Bo 2 false A true, Cy 0 false B false, Di 0 false B false"
+}
+
+test "an entry list has what ended on the eve, and nothing that ended later" {
+  bowl = lasting_through(7, upcoming("Bowl", 5, "Cy Bo"))
+  expect after_cup([bowl, played("Side", 4, "Cy")], []).entry_list("Bowl")
+    == "Cy 1 false A true, Bo 3 false B false"
+  expect after_cup([bowl, played("Side", each(5, 6, 7), "Cy")], []).entry_list("Bowl")
+    == "Bo 2 false A true, Cy 0 false B false"
+}
+
+test "a protected entry is dated by its event's first day" {
+  long = protecting("Bo", lasting_through(395, upcoming("Long", 390, "Bo")))
+  circuit = after_cup([long], [away("Bo", 10, 300)])
+  expect circuit.entry_list("Long") == "Bo 2 true A true"
+  expect circuit.in_force(389) == "Bo at 2: 2 in 1 days"
+  expect circuit.in_force(390) == "Bo at 2: 1 in 0 days"
+}
+
+test "the rank that's protected is the one from the day before the absence" {
+  expect after_cup([played("Side", 9, "Cy")], [away("Bo", 10, 20)]).in_force(21)
+    == "Bo at 3: 2 in 89 days"
+  expect after_cup([played("Side", each(10, 20), "Cy")], [away("Bo", 10, 20)]).in_force(21)
+    == "Bo at 2: 2 in 89 days"
+}
