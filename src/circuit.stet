@@ -53,7 +53,7 @@ pub fn Circuit.standings(self, date: Date) -> List<Standing> {
   })
 }
 
-pub data ProtectedRank { player: Text, rank: Rank, entries_left: Size, days_left: Size }
+pub data ProtectedRank { player: Text, rank: Rank, entries_left: Size, days_left: Int }
 
 // Returns the protected ranks that are in force on `date` and have entries left, best first.
 pub fn Circuit.protected_ranks(self, date: Date) -> List<ProtectedRank> {

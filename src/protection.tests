@@ -111,3 +111,9 @@ test "the rank that's protected is the one from the day before the absence" {
   expect after_cup([played("Side", each(10, 20), "Cy")], [away("Bo", 10, 20)]).in_force(21)
     == "Bo at 2: 2 in 89 days"
 }
+
+test "a protected rank may be good for longer than the calendar" {
+  var history = sample_history([played("Cup", 0, "Ann Bo")], [away("Bo", 10, 20)])
+  history.rules.protection.within_days = Int.max_value()
+  expect Circuit.replay(history).in_force(21) == "Bo at 2: 2 in {Int.max_value() - 1} days"
+}
