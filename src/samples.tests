@@ -28,6 +28,8 @@ pub fn day(n: Int) -> Date {
   Date { year: 2026, month: 1, day: 1 }.plus_days(n) else panic("a test's day is near 2026")
 }
 
+pub fn day_of(date: Date) -> Int { time.days_between(day(0), date) }
+
 // A one-day event on the open table. "Ann Bo=Cy" means that Ann won, and Bo and Cy tied for second.
 pub fn played(name: Name, on: Int, finish: Str) -> Event {
   ties = finish.words().map(tie => Tie(tie.split('=').map(player => Name(player))))

@@ -1,96 +1,29 @@
 // Tests of whole generated seasons: against a slow model, and against the rules in NOTES.md.
-import time
 import ./circuit { Circuit }
 import ./fraction { Fraction }
 import ./history { Event, History, Tie }
-import ./rules { FadeStep, Name, Rules }
-import ./samples { day, sample_rules }
-import ./scale { nat }
-
-// With few players and days, events often overlap, share players and fall on a fading step.
-type Player = ann | bo | cy | di | ed
-type Day = Int where 0 <= it <= 11
-type Few = Int where 1 <= it <= 3
-data Finisher { player: Player, ties_previous: Bool }
-data Sketch { start: Day, days: Few, winner: Player, others: List<Finisher> }
-type Sketches = List<Sketch> where 1 <= it.size <= 7
-data Season { sketches: Sketches, best_results: Few, invitations: Few }
-
-const last_day = 22  // Every result has faded away by now.
-
-fn Sketch.event(self, name: Name) -> Event {
-  var finish: List<Tie> = [[@winner.name]]
-  for other in @others {
-    player = Name(other.player.name)
-    if finish.any(tie => tie.has(player)) { continue }
-    if other.ties_previous { finish[finish.size - 1].push(player) } else { finish.push([player]) }
-  }
-
-  Event { name, table: "open", first_day: day(@start), last_day: day(@start + @days - 1), finish }
-}
-
-fn Season.history(self) -> History {
-  History {
-    rules: Rules {
-      ..sample_rules(),
-      best_results: @best_results,
-      invitations: @invitations,
-      fading: [FadeStep { after_days: 4, percent: 33 }, FadeStep { after_days: 8, percent: 0 }],
-    },
-    events: List.filled_by(@sketches.size, at => @sketches[at].event("Event {at}")),
-  }
-}
+import ./model
+import ./samples { day, day_of }
+import ./sketches { Day, Player, Season, Sketch, last_day }
 
 fn Circuit.points(self, player: Str, on: Int) -> Fraction {
-  @standings(day(on)).first_where(row => row.player == player)?.points else model_fraction(0)
-}
-
-// The model works everything out afresh from the spec's words, in parts of a point so small that no
-// division leaves a remainder.
-const parts = 60 * 100 * 100
-
-fn model_fraction(amount: Int) -> Fraction { Fraction.new(nat(amount), nat(parts)) }
-
-fn model_value(history: History, event: Event) -> Int {
-  eve = time.days_between(day(0), event.first_day) - 1
-  100 + event.finish.sum(tie => tie.sum(player => {
-    points = model_total(history, player, eve)
-    if points >= 100 * parts { 25 } else if points >= 50 * parts { 10 } else { 0 }
-  }))
-}
-
-fn model_total(history: History, player: Str, on: Int) -> Int {
-  table = [100, 60, 40, 20, 0]
-  var worths = List<Int>()
-  for event in history.events {
-    age = time.days_between(event.last_day, day(on))
-    at = event.finish.find_where(tie => tie.any(name => name == player)) else continue
-    if not (0 <= age < 8) { continue }
-    ahead = event.finish[..at].sum(tie => tie.size)
-    tied = event.finish[at].size
-    share = table[ahead..ahead + tied].sum() * parts / tied
-    worths.push(share * model_value(history, event) / 100 * (if age < 4 { 100 } else { 33 }) / 100)
-  }
-
-  worths.sorted().last_items(history.rules.best_results).sum()
+  @standings(day(on)).first_where(row => row.player == player)?.points else model.fraction(0)
 }
 
 test "the standings match the model on every day" (season: Season) {
   history = season.history()
   circuit = Circuit.replay(history)
   for on in -1..=last_day {
-    totals = Player.all.map(player => (model_total(history, player.name, on), Text(player.name)))
-    expected = totals
-      .filter(each => each.0 > 0)
-      .sorted_by(each => -each.0)
-      .map(((total, player)) => {
-        rank = 1 + totals.count(other => other.0 > total)
-        "{rank} {player} {model_fraction(total)} {rank <= season.invitations}"
-      })
+    expect circuit.standings(day(on)) == model.standings(history, on)
+  }
+}
 
-    expect circuit.standings(day(on))
-        .map(row => "{row.rank} {row.player} {row.points} {row.is_invited}")
-      == expected
+test "each event's value and payouts match the model" (season: Season) {
+  history = season.history()
+  circuit = Circuit.replay(history)
+  for event in history.events {
+    expect circuit.value(event.name).to_u64() == u64(model.value(history, event))
+    expect circuit.payouts(event.name) == model.payouts(history, event)
   }
 }
 
@@ -133,11 +66,11 @@ test "the points to defend are what's lost if nobody plays again" (
   history = season.history().through(today)
   defenses = Circuit.replay(season.history()).defenses(day(today), day(today + days))
   for player in Player.all {
-    left = model_total(history, player.name, today + days)
-    lost = model_total(history, player.name, today) - left
+    left = model.total(history, player.name, today + days)
+    lost = model.total(history, player.name, today) - left
     defense = defenses.first_where(row => row.player == player.name)
-    expect defense?.to_defend == if lost == 0 { none } else { model_fraction(lost) }
-    if defense is some(row) { expect row.fades.last()?.total == model_fraction(left) }
+    expect defense?.to_defend == if lost == 0 { none } else { model.fraction(lost) }
+    if defense is some(row) { expect row.fades.last()?.total == model.fraction(left) }
   }
 }
 
@@ -155,9 +88,9 @@ test "playing the event out reaches the line from just the places that the targe
   }).chase("Next", day(today))
 
   known = season.history().through(today)
-  totals = Player.all.map(player => model_total(known, player.name, today)).sorted().reversed()
-  line = totals[season.invitations - 1]
-  expect chase.line == if line == 0 { none } else { model_fraction(line) }
+  totals = Player.all.map(player => model.total(known, player.name, today)).sorted().reversed()
+  line = totals[known.rules.invitations - 1]
+  expect chase.line == if line == 0 { none } else { model.fraction(line) }
   expect chase.targets.size == entrants.size
 
   for row in chase.targets {
@@ -165,10 +98,10 @@ test "playing the event out reaches the line from just the places that the targe
       var finish = entrants.filter(player => player != row.player).map(player => Tie([player]))
       finish.insert(place - 1, [row.player])
       played = History { ..known, events: known.events + [Event { ..event, finish }] }
-      total = model_total(played, row.player, time.days_between(day(0), event.last_day))
+      total = model.total(played, row.player, day_of(event.last_day))
       is_promised = row.need is :nothing or (row.need is :place(worst) and place <= worst)
       expect is_promised == (total > 0 and total >= line)
-      if place == 1 { expect row.with_win == model_fraction(total) }
+      if place == 1 { expect row.with_win == model.fraction(total) }
     }
   }
 }
