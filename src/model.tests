@@ -1,9 +1,10 @@
 // A slow model, which works everything out afresh from the words of SPEC.md and NOTES.md. It shares
 // the library's records, and none of its rules.
-import ./circuit { Payout, Standing }
+import ./circuit { Entry, Payout, ProtectedRank, Standing }
 import ./fraction { Fraction }
-import ./history { Event, History }
-import ./samples { day_of }
+import ./history { Absence, Event, History }
+import ./rules { Rank }
+import ./samples { day, day_of }
 import ./scale { nat }
 import ./sketches { Player }
 
@@ -102,4 +103,70 @@ pub fn payouts(history: History, event: Event) -> List<Payout> {
   }
 
   rows
+}
+
+// Returns the last of a player's absences that had begun by a day.
+fn absence_by(history: History, player: Str, on: Int) -> Absence? {
+  history.absences
+    .filter(each => each.player == player and day_of(each.first_day) <= on)
+    .max_by(each => each.first_day)
+}
+
+// Returns a player's protected rank at the end of a day, or none if they've used it too often.
+fn protected_rank(history: History, player: Str, on: Int) -> ProtectedRank? {
+  absence = try absence_by(history, player, on)
+  back_for = on - day_of(absence.last_day)
+  limits = history.rules.protection
+  if not (1 <= back_for <= limits.within_days) { return none }
+  used = history.events.count(event => {
+    event.protected.has(absence.player) and absence.last_day < event.first_day <= day(on)
+  })
+
+  ProtectedRank {
+    player,
+    rank: try rank(history, player, day_of(absence.first_day) - 1),
+    entries_left: try Size.of(limits.entries - used),
+    days_left: limits.within_days - back_for,
+  }
+}
+
+pub fn protected_ranks(history: History, on: Int) -> List<ProtectedRank> {
+  Player.all
+    .filter_map(player => protected_rank(history, player.name, on))
+    .filter(row => row.entries_left > 0)
+    .sorted_by(row => row.rank)
+}
+
+// Returns the number of an event with a protected entry that the rules don't allow, and its player.
+pub fn first_refused(history: History) -> (Int, Text)? {
+  for at, event in history.events {
+    for player in event.protected {
+      if protected_rank(history, player, day_of(event.first_day)) is none { return (at, player) }
+    }
+  }
+
+  none
+}
+
+pub fn entries(history: History, event: Event) -> List<Entry> {
+  first_day = day_of(event.first_day)
+  rows = field(event).map(player => {
+    own = rank(history, player, first_day - 1)
+    var ranks = List<Int>()
+    if own is some(held) { ranks.push(held) }
+    if event.protected.any(name => name == player) {
+      ranks.push(protected_rank(history, player, first_day)?.rank else panic("it was allowed"))
+    }
+
+    best = ranks.min()
+    Entry {
+      player,
+      rank: best.map(held => Rank(held)),
+      is_protected: best != own,
+      division: division(history, best),
+      is_invited: ranks.any(held => held <= history.rules.invitations),
+    }
+  })
+
+  rows.sorted_by(row => 2 * (row.rank else 99) + Int(row.is_protected))
 }

@@ -3,8 +3,9 @@ import ./circuit { Circuit }
 import ./fraction { Fraction }
 import ./history { Event, History, Tie }
 import ./model
+import ./protection
 import ./samples { day, day_of }
-import ./sketches { Day, Player, Season, Sketch, last_day }
+import ./sketches { Day, Player, Season, Sketch, as_planned, is_absent, last_day, without_absent }
 
 fn Circuit.points(self, player: Str, on: Int) -> Fraction {
   @standings(day(on)).first_where(row => row.player == player)?.points else model.fraction(0)
@@ -27,6 +28,31 @@ test "each event's value and payouts match the model" (season: Season) {
   }
 }
 
+test "each entry list matches the model" (season: Season) {
+  history = season.history()
+  circuit = Circuit.replay(history)
+  for event in history.events {
+    expect circuit.entries(event.name) == model.entries(history, event)
+  }
+}
+
+test "the protected ranks match the model on every day" (season: Season) {
+  history = season.history()
+  circuit = Circuit.replay(history)
+  for on in -1..=last_day {
+    expect circuit.protected_ranks(day(on)) == model.protected_ranks(history, on)
+  }
+}
+
+test "a season is refused just if the model refuses one of its protected entries" (season: Season) {
+  history = season.wishful_history()
+  if model.first_refused(history) is none {
+    expect Circuit.replay(history) succeeds
+  } else {
+    expect Circuit.replay(history) fails protection.Refused { .. }
+  }
+}
+
 test "an event has the same value without the events that hadn't ended before it" (season: Season) {
   history = season.history()
   circuit = Circuit.replay(history)
@@ -42,7 +68,8 @@ test "an extra last place lowers nobody's total on any day" (season: Season, ext
   history = season.history()
   before = Circuit.replay(history)
   for at, event in history.events {
-    if event.players().has(extra.name) { continue }
+    is_away = is_absent(extra.name, event, history.absences)
+    if not event.is_played() or event.players().has(extra.name) or is_away { continue }
     var changed = copy history
     changed.events[at].finish.push([extra.name])
     after = Circuit.replay(changed)
@@ -79,15 +106,14 @@ test "playing the event out reaches the line from just the places that the targe
   today: Day,
   next: Sketch,
 ) {
-  event = Sketch { ..next, start: max(next.start, today) }.event("Next")
+  history = season.history()
+  drawn = Sketch { ..next, start: max(next.start, today) }.event("Next")
+  event = without_absent(drawn, history.absences) else return
   entrants = event.players()
-  planned = Event { ..event, finish: [], entrants }
-  chase = Circuit.replay(History {
-    ..season.history(),
-    events: season.history().events + [planned],
-  }).chase("Next", day(today))
+  chase = Circuit.replay(History { ..history, events: history.events + [as_planned(event)] })
+    .chase("Next", day(today))
 
-  known = season.history().through(today)
+  known = history.through(today)
   totals = Player.all.map(player => model.total(known, player.name, today)).sorted().reversed()
   line = totals[known.rules.invitations - 1]
   expect chase.line == if line == 0 { none } else { model.fraction(line) }

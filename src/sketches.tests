@@ -1,7 +1,10 @@
 // Seasons for tests to generate. Each is a sketch in a few small numbers, which becomes a History.
-import ./history { Event, History, Tie }
-import ./rules { Band, Division, FadePercent, FadeStep, FieldRules, Name, Points, Rules }
-import ./samples { day, sample_rules }
+import ./history { Absence, Event, History, Tie }
+import ./model
+import ./rules {
+  Band, Division, FadePercent, FadeStep, FieldRules, Name, Points, ProtectionRules, Rules,
+}
+import ./samples { away, day, day_of, sample_rules }
 
 // With few players and days, events often overlap, share players and fall on a fading step.
 pub type Player = ann | bo | cy | di | ed
@@ -12,16 +15,26 @@ pub data Finisher { player: Player, ties_previous: Bool }
 pub data Sketch { start: Day, days: Few, kind: Kind, winner: Player, others: List<Finisher> }
 pub type Sketches = List<Sketch> where 1 <= it.size <= 7
 
+// An absence, which begins soon after one of the events ends, so that there's often a rank to
+// protect. The player then joins the events that `comebacks` picks, on a protected rank.
+pub data Leave { after: Day, wait: Few, days: Few, player: Player, comebacks: Short<Day> }
+pub type Entries = Int where 0 <= it <= 3
+pub type Window = Int where 1 <= it <= 8
+
 // Without `scoring`, a season has round numbers, so that totals are often level or right on a band.
 pub data Season {
   sketches: Sketches,
+  unplayed: Day?,  // the number of a sketch that only has entrants
+  leaves: Short<Leave>,
+  protected_entries: Entries,
+  protected_days: Window,
   best_results: Few,
   invitations: Few,
   division_sizes: Short<Few>,
   scoring: Scoring?,
 }
 
-pub const last_day = 25  // Every result has passed its last fading step by now.
+pub const last_day = 27  // Every fading step and every protected rank has passed by now.
 
 // Tables, bands and fading steps are drawn as the gaps between their rows, so any draw is valid.
 pub data Scoring {
@@ -70,11 +83,65 @@ pub fn Sketch.event(self, name: Name) -> Event {
   }
 }
 
+// Returns the season with only the protected entries that the model allows.
 pub fn Season.history(self) -> History {
-  History {
-    rules: @rules(),
-    events: List.filled_by(@sketches.size, at => @sketches[at].event("Event {at}")),
+  var history = @wishful_history()
+  while model.first_refused(history) is some((at, player)) {
+    history.events[at].protected.retain(name => name != player)
   }
+
+  history
+}
+
+// Returns a season that doesn't contradict itself, but whose protected entries may break the rules.
+pub fn Season.wishful_history(self) -> History {
+  var events = List.filled_by(@sketches.size, at => @sketches[at].event("Event {at}"))
+  var absences = List<Absence>()
+  for leave in @leaves {
+    first = day_of(events[leave.after % events.size].last_day) + leave.wait
+    absence = away(leave.player.name, first, first + leave.days - 1)
+    if absences.any(other => meet(other, absence)) { continue }
+    absences.push(absence)
+    for pick in leave.comebacks { join(edit events, pick, absence) }
+  }
+
+  events = events.filter_map(event => without_absent(event, absences))
+  if @unplayed is some(at) and at < events.size { events[at] = as_planned(events[at]) }
+  History { rules: @rules(), events, absences }
+}
+
+fn meet(a: Absence, b: Absence) -> Bool {
+  a.player == b.player
+    and day_of(a.first_day) <= day_of(b.last_day) + 1
+    and day_of(b.first_day) <= day_of(a.last_day) + 1
+}
+
+// Enters a player on a protected rank, in an event that follows the absence if there is one.
+fn join(edit events: List<Event>, pick: Day, absence: Absence) {
+  all = List.filled_by(events.size, at => at)
+  later = all.filter(at => events[at].first_day > absence.last_day)
+  edit event = events[if later.is_empty() { pick % all.size } else { later[pick % later.size] }]
+  if not event.players().has(absence.player) { event.finish.push([absence.player]) }
+  event.protected.push_unique(absence.player)
+}
+
+pub fn is_absent(player: Name, event: Event, absences: [Absence]) -> Bool {
+  absences.any(each => {
+    each.player == player and each.first_day <= event.last_day and event.first_day <= each.last_day
+  })
+}
+
+// Returns none if that leaves nobody.
+pub fn without_absent(event: Event, absences: [Absence]) -> Event? {
+  finish =
+    event.finish.filter_map(tie => Tie.of(tie.filter(name => not is_absent(name, event, absences))))
+  if finish.is_empty() { return none }
+  protected = event.protected.filter(name => not is_absent(name, event, absences))
+  Event { ..event, finish, protected }
+}
+
+pub fn as_planned(event: Event) -> Event {
+  Event { ..event, finish: [], entrants: event.players() }
 }
 
 fn Season.rules(self) -> Rules {
@@ -83,6 +150,7 @@ fn Season.rules(self) -> Rules {
     best_results: @best_results,
     invitations: @invitations,
     fading: [FadeStep { after_days: 4, percent: 33 }, FadeStep { after_days: 8, percent: 0 }],
+    protection: ProtectionRules { entries: @protected_entries, within_days: @protected_days },
     divisions: List.filled_by(@division_sizes.size, at => Division {
       name: "Division {at}",
       from_rank: 1 + @division_sizes[..at].sum(),
