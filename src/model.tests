@@ -1,6 +1,7 @@
 // A slow model, which works everything out afresh from the words of SPEC.md and NOTES.md. It shares
 // the library's records, and none of its rules.
 import ./circuit { Entry, Payout, ProtectedRank, Standing }
+import ./fading { Fade }
 import ./fraction { Fraction }
 import ./history { Absence, Event, History }
 import ./rules { Rank }
@@ -44,17 +45,38 @@ fn share(history: History, event: Event, at: Int) -> Int {
   pot / tied * value(history, event) / 100
 }
 
+// Returns what a player's result at an event is worth on a day, which is 0 if there's none.
+fn worth(history: History, event: Event, player: Str, on: Int) -> Int {
+  age = on - day_of(event.last_day)
+  at = event.finish.find_where(tie => tie.any(name => name == player)) else return 0
+  passed = history.rules.fading.filter(step => age >= step.after_days)
+  kept = passed.map(step => Int(step.percent)).min() else 100
+  if age < 0 or kept == 0 { 0 } else { share(history, event, at) * kept / 100 }
+}
+
 pub fn total(history: History, player: Str, on: Int) -> Int {
-  var worths = List<Int>()
-  for event in history.events {
-    age = on - day_of(event.last_day)
-    at = event.finish.find_where(tie => tie.any(name => name == player)) else continue
-    passed = history.rules.fading.filter(step => age >= step.after_days)
-    kept = passed.map(step => Int(step.percent)).min() else 100
-    if age >= 0 and kept > 0 { worths.push(share(history, event, at) * kept / 100) }
+  worths = history.events.map(event => worth(history, event, player, on))
+  worths.sorted().last_items(history.rules.best_results).sum()
+}
+
+// Returns each fall of one of a player's results, after one day and through another.
+pub fn fades(history: History, player: Str, after: Int, through: Int) -> List<Fade> {
+  var found = List<Fade>()
+  for on in after + 1..=through {
+    for event in history.events.sorted_by(each => (each.first_day, each.name[..])) {
+      (was, now) = (worth(history, event, player, on - 1), worth(history, event, player, on))
+      if now >= was { continue }
+      found.push(Fade {
+        date: day(on),
+        event: event.name,
+        before: fraction(was),
+        after: fraction(now),
+        total: fraction(total(history, player, on)),
+      })
+    }
   }
 
-  worths.sorted().last_items(history.rules.best_results).sum()
+  found
 }
 
 fn rank(history: History, player: Str, on: Int) -> Int? {

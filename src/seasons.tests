@@ -97,7 +97,10 @@ test "the points to defend are what's lost if nobody plays again" (
     lost = model.total(history, player.name, today) - left
     defense = defenses.first_where(row => row.player == player.name)
     expect defense?.to_defend == if lost == 0 { none } else { model.fraction(lost) }
-    if defense is some(row) { expect row.fades.last()?.total == model.fraction(left) }
+    if defense is some(row) {
+      expect row.fades == model.fades(history, player.name, today, today + days)
+      expect row.fades.last()?.total == model.fraction(left)
+    }
   }
 }
 
