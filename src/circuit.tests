@@ -1,3 +1,4 @@
+import ./rules { Band }
 import ./samples { day, played, sample_history, upcoming }
 
 fn Circuit.summary(self, on: Int) -> Text {
@@ -53,4 +54,21 @@ test "an event's payouts show each player's place, part in its value and points"
       .map(row => "{row.place} {row.is_tied} {row.player} {row.adds} {row.points}")
     == ["1 false Cy 0 135", "2 true Bo 10 67 1/2", "2 true Di 0 67 1/2", "4 false Ann 25 27"]
   expect circuit.payouts("Plate") fails UnknownEvent { name: "Plate" }
+}
+
+// Returns the standings after a first event with this finish, and Ann's win over Bo a month later.
+fn after_rematch(first_finish: Str) -> Text {
+  var history = sample_history([played("First", 0, first_finish), played("Second", 30, "Ann Bo")])
+  history.rules.tables["open"] = [100, 50]
+  history.rules.field.bands = [Band { from_points: 50, percent: 50 }]
+  Circuit.replay(history).summary(30)
+}
+
+test "an extra result can only lower a total by changing someone else's finish or tie" {
+  expect after_rematch("Cy Bo") == "1 Ann 150, 2 Bo 125, 3 Cy 100"
+  expect after_rematch("Cy Bo Ann") == "1 Ann 150, 2 Bo 125, 3 Cy 100"
+
+  // Ann takes half of Bo's points, so he no longer adds to the second event. The owner accepts
+  // this.
+  expect after_rematch("Cy Bo=Ann") == "1 Ann 125, 2 Cy 100, 3 Bo 75"
 }

@@ -64,6 +64,14 @@ test "an event has the same value without the events that hadn't ended before it
   }
 }
 
+fn expect_no_total_lower(before: Circuit, after: Circuit) {
+  for on in 0..=last_day {
+    for row in before.standings(day(on)) {
+      expect after.points(row.player, on).compare(row.points) >= 0
+    }
+  }
+}
+
 test "an extra last place lowers nobody's total on any day" (season: Season, extra: Player) {
   history = season.history()
   before = Circuit.replay(history)
@@ -72,13 +80,24 @@ test "an extra last place lowers nobody's total on any day" (season: Season, ext
     if not event.is_played() or event.players().has(extra.name) or is_away { continue }
     var changed = copy history
     changed.events[at].finish.push([extra.name])
-    after = Circuit.replay(changed)
-    for on in 0..=last_day {
-      for row in before.standings(day(on)) {
-        expect after.points(row.player, on).compare(row.points) >= 0
-      }
-    }
+    expect_no_total_lower(before, Circuit.replay(changed))
   }
+}
+
+// Cutting whole ties off the end of a finish is the only way to take results out of an event and
+// leave the others, and their ties, as they were. Cutting them all takes the event out.
+test "extra results lower nobody's total, if the other finishes and their ties stay as they were" (
+  season: Season,
+  cuts: List<Day>,
+) {
+  history = season.history()
+  var fewer = History { ..history, events: [] }
+  for at, event in history.events {
+    finish = event.finish.first_items(max(event.finish.size - (cuts.get(at) else 0) % 4, 0))
+    if not finish.is_empty() { fewer.events.push(Event { ..event, finish, protected: [] }) }
+  }
+
+  expect_no_total_lower(Circuit.replay(fewer), Circuit.replay(history))
 }
 
 fn History.through(self, today: Int) -> History {
