@@ -63,13 +63,40 @@ pub fn Event.is_played(self) -> Bool { not @finish.is_empty() }
 pub fn Event.eve(self) -> Int { @first_day.day_number() - 1 }
 
 pub fn Event.players(self) -> List<Name> {
+  claim result == @field()
+
   if @is_played() { @finish.flat_map(tie => tie) } else { @entrants }
+}
+
+// Everyone who's entered, or who finished.
+pub spec fn Event.field(self) -> [Name] { @entrants + @finish.flat_map(tie => tie) }
+
+// Nobody is in two of an event's ties, or twice in one.
+pub spec fn Event.places_players_once(self) -> Bool {
+  every at, tie in @finish {
+    every i, player in tie {
+      not tie[..i].has(player) and every better in 0..at { not @finish[better].has(player) }
+    }
+  }
 }
 
 // Fails with the first Problem that it finds.
 pub fn History.check(self) {
+  claim if succeeds { @events.all_distinct(event => event.name) }
+  claim if succeeds {
+    every event in @events {
+      event.places_players_once() and @rules.tables.has(event.table)
+    }
+  }
+
   var event_names = Set<Text>()
-  for event in @events {
+  for at, event in @events {
+    invariant @events[..at].all_distinct(done => done.name)
+    invariant every done in @events[..at] { event_names.has(unicode.name_key(done.name)) }
+    invariant every done in @events[..at] {
+      done.places_players_once() and @rules.tables.has(done.table)
+    }
+
     if not event_names.add(unicode.name_key(event.name)) { fail Problem.repeated_event(event.name) }
     if not @rules.tables.has(event.table) { fail Problem.unknown_table(event.name, event.table) }
     event.check_players()
@@ -80,8 +107,11 @@ pub fn History.check(self) {
 }
 
 fn Event.check_players(self) {
+  claim if succeeds { @places_players_once() }
+
   players = @players()
   if first_repeat(players) is some(player) { fail Problem.repeated_player(@name, player) }
+  proof distinct_across_ties(@finish)
   if first_repeat(@protected) is some(player) { fail Problem.repeated_player(@name, player) }
   for player in @protected {
     if not players.has(player) { fail Problem.protected_but_not_entered(@name, player) }
@@ -89,8 +119,13 @@ fn Event.check_players(self) {
 }
 
 fn first_repeat(names: [Name]) -> Text? {
+  claim if result is none { names.all_distinct(name => name) }
+
   var seen = Set<Text>()
-  for name in names {
+  for at, name in names {
+    invariant names[..at].all_distinct(done => done)
+    invariant every done in names[..at] { seen.has(done) }
+
     if not seen.add(name) { return name }
   }
 
@@ -127,6 +162,28 @@ fn History.check_absences(self) {
       ) {
         fail Problem.entered_while_absent(event.name, player)
       }
+    }
+  }
+}
+
+proof fn distinct_across_ties(finish: [Tie]) {
+  require finish.flat_map(tie => tie).all_distinct(name => name)
+  claim every at, tie in finish {
+    every i, player in tie {
+      not tie[..i].has(player) and every better in 0..at { not finish[better].has(player) }
+    }
+  }
+
+  if finish.last() is some(last) {
+    spec front = finish[..finish.size - 1]
+    spec names = front.flat_map(tie => tie)
+    prove finish.flat_map(tie => tie) == names + last
+    prove every i in 0..names.size { (names + last)[i] == names[i] }
+    prove every i in 0..last.size { (names + last)[names.size + i] == last[i] }
+    distinct_across_ties(front)
+    prove every player in last { not names.has(player) }
+    prove every tie in front {
+      every player in tie { names.has(player) }
     }
   }
 }
