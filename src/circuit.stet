@@ -8,8 +8,7 @@ import ./history { Event, History }
 import ./ledger { Ledger }
 import ./protection { Protection, Protections }
 import ./ranking { ranking_on }
-import ./rules { Count, Percent, Rank }
-import ./scale { Scale }
+import ./rules { Percent, Rank }
 import ./target { Chase }
 
 pub type Circuit {
@@ -17,17 +16,21 @@ pub type Circuit {
   ledger: Ledger,
   protections: Protections,
 }
+  claim @ledger.is_replay_of(@events)
+  claim @events.all_distinct(event => event.name)
+  claim every event in @events { event.places_players_once() and @ledger.scale_splits(event) }
 
 // Fails if the history contradicts itself, or uses a protected rank that the rules don't allow.
 pub fn Circuit.replay(take history: History) -> Circuit {
+  claim if succeeds {
+    identical(result.ledger.rules, old history.rules)
+      and is_permutation(result.events, old history.events)
+  }
+
   history.check()
   History { rules, events, absences } = take history
   in_order = events.sorted_by(event => (event.first_day, event.name[..]))
-  tie_sizes = in_order.flat_map(event => event.finish.map(tie => Count(tie.size)))
-
-  // Small sizes go first, since they then divide out of the larger ones and keep the scale small.
-  var ledger = Ledger.new(rules, Scale.new(tie_sizes.sorted()))
-  for event in in_order { ledger.record(event) }
+  ledger = Ledger.replay(rules, in_order)
 
   var protections = Protections.new(absences.map(absence => {
     eve = ranking_on(ledger, absence.first_day.day_number() - 1)

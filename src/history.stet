@@ -71,6 +71,11 @@ pub fn Event.players(self) -> List<Name> {
 // Everyone who's entered, or who finished.
 pub spec fn Event.field(self) -> [Name] { @entrants + @finish.flat_map(tie => tie) }
 
+// The position in the finish of the tie that a player is in.
+pub spec fn Event.tie_of(self, player: Str) -> Int? {
+  @finish.find_where(tie => tie.any(name => name == player))
+}
+
 // Nobody is in two of an event's ties, or twice in one.
 pub spec fn Event.places_players_once(self) -> Bool {
   every at, tie in @finish {

@@ -1,10 +1,12 @@
 // Every player's results, and what they add up to on a given day. Days are day numbers, so that any
 // date has a day before it.
+part proofs/ledger
+
 import big { Nat }
 import time { DayNumber }
 import ./best
 import ./history { Event }
-import ./rules { Name, Percent, Rules }
+import ./rules { Count, Name, Percent, Rules }
 import ./scale { Award, Scale, nat }
 
 pub data Result { event: Text, ended: DayNumber, award: Award }
@@ -20,15 +22,79 @@ pub fn Ledger.new(take rules: Rules, take scale: Scale) -> Ledger {
   Ledger { rules, scale, results: Map() }
 }
 
+// Returns the ledger of some events, which are in order of their first days.
+pub fn Ledger.replay(take rules: Rules, events: [Event]) -> Ledger {
+  proved require every event in events { event.places_players_once() }
+  proved require every later in 0..events.size {
+    every earlier in 0..later { events[earlier].first_day <= events[later].first_day }
+  }
+
+  claim identical(result.rules, old rules), result.is_replay_of(events)
+  claim every event in events { result.scale_splits(event) }
+
+  tie_sizes = events.flat_map(event => event.finish.map(tie => Count(tie.size)))
+
+  // Small sizes go first, since they then divide out of the larger ones and keep the scale small.
+  var ledger = Ledger.new(rules, Scale.new(tie_sizes.sorted()))
+  prove every event in events { ledger.scale_splits(event) }
+  for at, event in events {
+    invariant ledger.is_replay_of(events[..at])
+
+    spec before = ledger
+    ledger.record(event)
+    proof recording_keeps_replay(before, ledger, events[..at], event)
+  }
+
+  ledger
+}
+
 // Values an event and gives its players their results. Record events in order of their first days,
 // so that all those which ended before this one began are already here.
 pub fn Ledger.record(edit self, event: Event) {
+  proved require event.places_players_once()
+  proved require @scale_splits(event)
+
+  claim identical(@rules, old @rules), identical(@scale, old @scale)
+  claim every player: Text {
+    @wins(player) == (old self).wins(player) + (old self).due(event, player)
+  }
+
   value = @event_value(event)
   table = @rules.tables.get(event.table) else panic("the history was checked")
   var ahead: Size = 0
-  for tie in event.finish {
+  for at, tie in event.finish {
+    invariant ahead == event.finish[..at].sum(better => better.size)
+    invariant every player: Text {
+      @wins(player)
+        == (old self).wins(player)
+          + if event.tie_of(player) is some(own) and own < at {
+            (old self).due(event, player)
+          } else {
+            []
+          }
+    }
+
     award = @scale.award(table, value, ahead, tie.size)
-    for player in tie {
+    for i, player in tie {
+      invariant every other: Text {
+        @wins(other)
+          == (old self).wins(other)
+            + if event.tie_of(other) is some(own)
+                and (own < at or tie[..i].any(name => name == other)) {
+                  (old self).due(event, other)
+                } else {
+                  []
+                }
+      }
+
+      prove event.tie_of(player) == at
+      prove (old self).due(event, player) == [
+        Win {
+          event: event.name,
+          ended: event.last_day.day_number(),
+          one_percent: award.one_percent.value(),
+        },
+      ]
       @results.get_or_insert(player, [])
         .push(Result { event: event.name, ended: event.last_day.day_number(), award })
     }
@@ -56,7 +122,7 @@ pub fn Ledger.worths(self, player: Str, day: Int) -> List<Nat> {
   var worths = List<Nat>()
   for at, each in results {
     invariant worths.map(worth => worth.value())
-      == live_worths(@rules, results[..at].filter(done => done.ended <= day), day)
+      == live_worths(@rules, @wins(player)[..at].filter(done => done.ended <= day), day)
 
     if day < each.ended { continue }
     percent = @rules.percent_kept(day - each.ended)
@@ -75,9 +141,7 @@ pub fn Ledger.total(self, player: Str, day: Int) -> Nat {
 
 // Returns the percentage of its table that an event pays.
 pub fn Ledger.event_value(self, event: Event) -> Nat {
-  spec players = event.players()
-  claim result.value()
-    == @rules.field.base_percent + players.sum(player => @strength_of(player, event.eve()))
+  claim result.value() == @value_of(event)
 
   var value = nat(@rules.field.base_percent)
   for player in event.players() { value = value.add(nat(@strength(player, event.eve()))) }
@@ -93,18 +157,56 @@ pub fn Ledger.strength(self, player: Str, day: Int) -> Percent {
   band?.percent else 0
 }
 
-pub spec fn Ledger.finished_by(self, player: Str, day: Int) -> [Result] {
-  (@results.get(player) else []).filter(each => each.ended <= day)
+// A Result, with its award as an exact number.
+pub spec data Win { event: Text, ended: Int, one_percent: Int }
+
+pub spec fn win_of(each: Result) -> Win {
+  Win { event: each.event, ended: each.ended, one_percent: each.award.one_percent.value() }
 }
 
-pub spec fn live_worths(rules: Rules, results: [Result], day: Int) -> [Int] {
+pub spec fn Ledger.wins(self, player: Str) -> [Win] {
+  (@results.get(player) else []).map(each => win_of(each))
+}
+
+// Each player has one result for each of these events that they finished, and no others. It's their
+// share of the event's value by this same ledger, so none was valued before its time.
+pub spec fn Ledger.is_replay_of(self, events: [Event]) -> Bool {
+  every player: Text {
+    @wins(player) == events.flat_map(event => @due(event, player))
+  }
+}
+
+pub spec fn Ledger.scale_splits(self, event: Event) -> Bool {
+  every tie in event.finish { @scale.ties.value() % tie.size == 0 }
+}
+
+// The result that an event owes a player, if they finished it.
+pub spec fn Ledger.due(self, event: Event, player: Str) -> [Win] {
+  at = event.tie_of(player) else return []
+  ahead = event.finish[..at].sum(better => better.size)
+  table = @rules.tables.get(event.table) else []
+  one_percent = @scale.share(table, @value_of(event), ahead, event.finish[at].size)
+  [Win { event: event.name, ended: event.last_day.day_number(), one_percent }]
+}
+
+// The base, plus each player's band on the day before the event begins.
+pub spec fn Ledger.value_of(self, event: Event) -> Int {
+  eve = event.first_day.day_number() - 1
+  @rules.field.base_percent + event.field().sum(player => @strength_of(player, eve))
+}
+
+pub spec fn Ledger.finished_by(self, player: Str, day: Int) -> [Win] {
+  @wins(player).filter(each => each.ended <= day)
+}
+
+pub spec fn live_worths(rules: Rules, results: [Win], day: Int) -> [Int] {
   results.flat_map(each => {
     percent = rules.fading.last_where(step => each.ended + step.after_days <= day)?.percent else 100
-    if percent > 0 { [each.award.one_percent.value() * percent] } else { [] }
+    if percent > 0 { [each.one_percent * percent] } else { [] }
   })
 }
 
-pub spec fn total_of(rules: Rules, results: [Result], day: Int) -> Int {
+pub spec fn total_of(rules: Rules, results: [Win], day: Int) -> Int {
   best.best_sum(live_worths(rules, results, day), rules.best_results)
 }
 
@@ -135,8 +237,8 @@ pub proof fn extra_result_never_lowers(
   at: Size,
   day: Int,
 ) {
-  spec had = before.results.get(player) else []
-  spec has = after.results.get(player) else []
+  spec had = before.wins(player)
+  spec has = after.wins(player)
 
   require identical(before.rules, after.rules)
   require at < has.size, had == has[..at] + has[at + 1..]

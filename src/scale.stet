@@ -61,14 +61,32 @@ pub fn Award.worth(self, percent: FadePercent) -> Nat {
   @one_percent.mul(nat(percent))
 }
 
+// The hundredths of a point that a table pays for `tied` places, after the first `ahead`.
+pub spec fn pot(table: [Points], ahead: Int, tied: Int) -> Int {
+  claim result >= 0
+
+  if ahead < 0 or tied < 0 { return 0 }
+  table[min(ahead, table.size)..min(ahead + tied, table.size)].sum(points => points.units)
+}
+
+// The ticks in 1% of an equal share of those places, at `value` percent of the table.
+pub spec fn Scale.share(self, table: [Points], value: Int, ahead: Int, tied: Int) -> Int {
+  if tied < 1 { 0 } else { pot(table, ahead, tied) * value * (@ties.value() / tied) }
+}
+
 // Returns what each of `tied` players wins when `ahead` players beat them, at an event that's worth
 // `value` percent of its table. A player who isn't tied is a tie of 1.
 pub fn Scale.award(self, table: [Points], value: Nat, ahead: Size, tied: Count) -> Award {
+  proved require @ties.value() % tied == 0
+
   // Together, the shares are exactly the points for the places that the tie covers. Both sides are
   // in ticks times 10,000, since `units` are hundredths and the value is a percentage.
-  spec places = table[min(ahead, table.size)..min(ahead + tied, table.size)]
   claim tied * (result.one_percent.value() * 100) * 10_000
-    == places.sum(points => points.units) * value.value() * @per_point()
+    == pot(table, ahead, tied) * value.value() * @per_point()
+  claim result.one_percent.value() == @share(table, value.value(), ahead, tied)
+
+  // The check for a remainder never fails.
+  claim before divide_exactly(dividend, divisor) { dividend.value() % divisor.value() == 0 }
 
   paid = table[min(ahead, table.size)..].first_items(tied)
   var hundredths = Nat.zero()

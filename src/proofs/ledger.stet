@@ -1,0 +1,42 @@
+part of ledger
+
+// An event that begins no earlier than those before it changes none of their values, nor its own.
+proof fn recording_keeps_replay(before: Ledger, after: Ledger, done: [Event], next: Event) {
+  require identical(before.rules, after.rules), identical(before.scale, after.scale)
+  require before.is_replay_of(done), every event in done { event.first_day <= next.first_day }
+  require every player: Text {
+    after.wins(player) == before.wins(player) + before.due(next, player)
+  }
+
+  claim after.is_replay_of(done + [next])
+
+  prove every event in done + [next] { after.value_of(event) == before.value_of(event) } by {
+    spec eve = event.first_day.day_number() - 1
+    prove eve < next.last_day.day_number()
+    prove every player in event.field() {
+      after.finished_by(player, eve) == before.finished_by(player, eve)
+    }
+
+    same_value(before, after, event)
+  }
+
+  prove every player: Text {
+    after.wins(player) == (done + [next]).flat_map(event => after.due(event, player))
+  } by {
+    flat_map_same(
+      done + [next],
+      event => before.due(event, player),
+      done + [next],
+      event => after.due(event, player),
+    )
+  }
+}
+
+proof fn same_value(a: Ledger, b: Ledger, event: Event) {
+  spec eve = event.first_day.day_number() - 1
+
+  require identical(a.rules, b.rules), identical(a.scale, b.scale)
+  require every player in event.field() { a.finished_by(player, eve) == b.finished_by(player, eve) }
+
+  claim a.value_of(event) == b.value_of(event)
+}
