@@ -4,6 +4,8 @@ import ./rules { Count }
 
 // The most that any `count` or fewer of the worths add up to: each is either left out or chosen.
 pub spec fn best_sum(worths: [Int], count: Int) -> Int {
+  claim result >= 0
+
   if count <= 0 { return 0 }
   last = worths.last() else return 0
   others = worths[..worths.size - 1]

@@ -7,8 +7,9 @@ import ./fraction { Fraction }
 import ./history { Event, History }
 import ./ledger { Ledger }
 import ./protection { Protection, Protections }
-import ./ranking { ranking_on }
+import ./ranking { rank_of, ranking_on }
 import ./rules { Percent, Rank }
+import ./scale
 import ./target { Chase }
 
 pub type Circuit {
@@ -47,6 +48,39 @@ pub data Standing { rank: Rank, player: Text, points: Fraction, division: Text?,
 
 // Returns everyone who has points at the end of `date`, best first.
 pub fn Circuit.standings(self, date: Date) -> List<Standing> {
+  spec day = date.day_number()
+  claim every row in result {
+    @ledger.scale.is_exactly(row.points, @ledger.ticks_of(row.player, day))
+      and rank_of(@ledger, row.player, day) == row.rank
+      and row.is_invited == (row.rank <= @ledger.rules.invitations)
+  }
+
+  claim result.all_distinct(row => row.player)
+  claim every player: Text {
+    if @ledger.ticks_of(player, day) > 0 { result.any(row => row.player == player) }
+  }
+
+  // Nobody is ranked below, or left uninvited in favor of, a player who has no more points.
+  claim every a in result {
+    every b in result {
+      if a.points.is_at_least(b.points) { a.rank <= b.rank and (a.is_invited or not b.is_invited) }
+    }
+  } by {
+    scale.compare_as_ticks(
+      @ledger.scale,
+      a.points,
+      @ledger.ticks_of(a.player, day),
+      @ledger.scale,
+      b.points,
+      @ledger.ticks_of(b.player, day),
+    )
+  }
+
+  // No invitation goes unused while someone with points is left out.
+  claim every at, row in result {
+    if at < @ledger.rules.invitations { row.is_invited }
+  }
+
   ranking_on(@ledger, date.day_number()).map(row => Standing {
     rank: row.rank,
     player: row.player,

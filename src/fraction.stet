@@ -30,7 +30,13 @@ pub fn divide_exactly(dividend: Nat, divisor: Nat) -> Nat {
 
 // Returns -1, 0 or 1, as this is less than, equal to or greater than `other`.
 pub fn Fraction.compare(self, other: Fraction) -> Int {
+  claim (result >= 0) == @is_at_least(other), (result <= 0) == other.is_at_least(self)
+
   @numerator.mul(other.denominator).compare(other.numerator.mul(@denominator))
+}
+
+pub spec fn Fraction.is_at_least(self, other: Fraction) -> Bool {
+  @numerator.value() * other.denominator.value() >= other.numerator.value() * @denominator.value()
 }
 
 // Returns the fraction with two decimal places, as in "33.33".

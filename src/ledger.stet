@@ -134,7 +134,7 @@ pub fn Ledger.worths(self, player: Str, day: Int) -> List<Nat> {
 
 // Returns a player's ranking points at the end of `day`, in ticks.
 pub fn Ledger.total(self, player: Str, day: Int) -> Nat {
-  claim result.value() == total_of(@rules, @finished_by(player, day), day)
+  claim result.value() == @ticks_of(player, day)
 
   best.total(@worths(player, day), @rules.best_results)
 }
@@ -210,8 +210,13 @@ pub spec fn total_of(rules: Rules, results: [Win], day: Int) -> Int {
   best.best_sum(live_worths(rules, results, day), rules.best_results)
 }
 
+// A player's total at the end of `day`.
+pub spec fn Ledger.ticks_of(self, player: Str, day: Int) -> Int {
+  total_of(@rules, @finished_by(player, day), day)
+}
+
 pub spec fn Ledger.strength_of(self, player: Str, day: Int) -> Int {
-  points = total_of(@rules, @finished_by(player, day), day)
+  points = @ticks_of(player, day)
   @rules.field.bands.last_where(
     band => points * 100 >= band.from_points.units * @scale.per_point()
   )?.percent else 0

@@ -47,12 +47,43 @@ pub fn Scale.ticks(self, points: Points) -> Nat {
 }
 
 pub fn Scale.points(self, ticks: Nat) -> Fraction {
-  claim result.numerator.value() * @per_point() == ticks.value() * result.denominator.value()
+  claim @is_exactly(result, ticks.value())
 
   Fraction.new(ticks, @ties.mul(nat(ticks_per_untied_point)))
 }
 
 pub spec fn Scale.per_point(self) -> Int { @ties.value() * ticks_per_untied_point }
+
+pub spec fn Scale.is_exactly(self, points: Fraction, ticks: Int) -> Bool {
+  points.numerator.value() * @per_point() == ticks * points.denominator.value()
+}
+
+// Fractions compare as the ticks that they stand for do, even on different scales.
+pub proof fn compare_as_ticks(
+  a_scale: Scale,
+  a: Fraction,
+  a_ticks: Int,
+  b_scale: Scale,
+  b: Fraction,
+  b_ticks: Int,
+) {
+  require a_scale.is_exactly(a, a_ticks), b_scale.is_exactly(b, b_ticks)
+  claim a.is_at_least(b) == (a_ticks * b_scale.ties.value() >= b_ticks * a_scale.ties.value())
+
+  spec below = a.denominator.value() * b.denominator.value()
+  spec scales = a_scale.per_point() * b_scale.ties.value()
+  prove a.numerator.value() * b.denominator.value() * scales
+    == a_ticks * b_scale.ties.value() * below
+  prove b.numerator.value() * a.denominator.value() * scales
+    == b_ticks * a_scale.ties.value() * below
+  prove below > 0 and scales > 0
+  scaling_keeps_order(
+    a.numerator.value() * b.denominator.value(),
+    b.numerator.value() * a.denominator.value(),
+    scales,
+  )
+  scaling_keeps_order(a_ticks * b_scale.ties.value(), b_ticks * a_scale.ties.value(), below)
+}
 
 // Returns the ticks that an award is worth when it keeps `percent` of its points.
 pub fn Award.worth(self, percent: FadePercent) -> Nat {
