@@ -4,8 +4,9 @@ import time { Date }
 import unicode
 import ./fading { Defense }
 import ./fraction { Fraction }
-import ./history { Event, History }
+import ./history { Event, History, keeps_results }
 import ./ledger { Ledger }
+import ./proofs/extra_results
 import ./protection { Protection, Protections }
 import ./ranking { rank_of, ranking_on }
 import ./rules { Percent, Rank }
@@ -128,7 +129,11 @@ pub data Payout { place: Rank, is_tied: Bool, player: Text, adds: Percent, point
 
 // Returns the percentage of its table that an event pays. If it's still to be played, that assumes
 // that its entrants all come, and have no more results before then.
-pub fn Circuit.value(self, event_name: Str) -> Nat { @ledger.event_value(@event(event_name)) }
+pub fn Circuit.value(self, event_name: Str) -> Nat {
+  claim if succeeds { result.value() == @ledger.value_of(@event(event_name)) }
+
+  @ledger.event_value(@event(event_name))
+}
 
 // Returns what each player won at an event, from first place to last.
 pub fn Circuit.payouts(self, event_name: Str) -> List<Payout> {
@@ -190,4 +195,50 @@ pub fn Circuit.defenses(self, today: Date, last_day: Date) -> List<Defense> {
 // Returns the finish that each of an event's players needs, to reach `today`'s invitation line.
 pub fn Circuit.chase(self, event_name: Str, today: Date) -> Chase {
   target.chase(@ledger, @event(event_name), today)
+}
+
+// An event's value depends on nothing but the rules, its own first day and players, and the events
+// that had ended before it began. Other events, absences and the order of the file don't matter.
+pub proof fn value_goes_by_earlier_events(a: Circuit, b: Circuit, event: Event) {
+  require identical(a.ledger.rules, b.ledger.rules)
+  require every each in a.events {
+    if each.last_day < event.first_day { b.events.has(each) }
+  }
+
+  require every each in b.events {
+    if each.last_day < event.first_day { a.events.has(each) }
+  }
+
+  claim a.ledger.value_of(event) == b.ledger.value_of(event)
+
+  extra_results.value_is_the_same(a.ledger, a.events, b.ledger, b.events, event)
+}
+
+// Extra results lower nobody's total, while everyone's other finishes and ties stay as they were.
+pub proof fn extra_results_never_lower(before: Circuit, after: Circuit, date: Date) {
+  spec day = date.day_number()
+
+  require identical(before.ledger.rules, after.ledger.rules)
+  require keeps_results(before.events, after.events, day)
+
+  claim if before.standings(date) returns old_rows and after.standings(date) returns new_rows {
+    every was in old_rows {
+      new_rows.any(now => now.player == was.player and now.points.is_at_least(was.points))
+    }
+  }
+
+  if before.standings(date) returns old_rows and after.standings(date) returns new_rows {
+    prove every was in old_rows {
+      new_rows.any(now => now.player == was.player and now.points.is_at_least(was.points))
+    } by {
+      spec (a, b) = (before.ledger, after.ledger)
+      spec (had, has) = (a.ticks_of(was.player, day), b.ticks_of(was.player, day))
+      extra_results.total_is_no_lower(a, before.events, b, after.events, was.player, day)
+      prove had > 0
+      prove has > 0
+      if new_rows.first_where(now => now.player == was.player) is some(now) {
+        scale.compare_as_ticks(b.scale, now.points, has, a.scale, was.points, had)
+      }
+    }
+  }
 }

@@ -85,6 +85,25 @@ pub spec fn Event.places_players_once(self) -> Bool {
   }
 }
 
+// This is the same event, and everyone who finished `was` has the same place and the same tie. Any
+// other players come below them.
+pub spec fn Event.keeps_results_of(self, was: Event) -> Bool {
+  @name == was.name
+    and @table == was.table
+    and @first_day == was.first_day
+    and @last_day == was.last_day
+    and was.finish.is_prefix_of(@finish)
+}
+
+// Every result that `before` has by the end of `day` is in `after` too, which may have any others.
+pub spec fn keeps_results(before: [Event], after: [Event], day: Int) -> Bool {
+  every was in before {
+    if was.finish.size > 0 and was.last_day.day_number() <= day {
+      after.any(now => now.keeps_results_of(was))
+    }
+  }
+}
+
 // Fails with the first Problem that it finds.
 pub fn History.check(self) {
   claim if succeeds { @events.all_distinct(event => event.name) }
