@@ -4,29 +4,36 @@ import time { Date }
 import unicode
 import ./fading { Defense }
 import ./fraction { Fraction }
-import ./history { Event, History, keeps_results }
+import ./history { Absence, Event, History, keeps_results }
 import ./ledger { Ledger }
 import ./proofs/extra_results
-import ./protection { Protection, Protections }
+import ./protection { Protections, are_allowed }
 import ./ranking { rank_of, ranking_on }
 import ./rules { Percent, Rank }
 import ./scale
 import ./target { Chase }
 
 pub type Circuit {
-  pub readonly events: List<Event>,  // in order of their first days, and then of their names
+  pub readonly events: List<Event>,    // in order of their first days, and then of their names
+  absences: ProofOnly<List<Absence>>,  // in order of their first days
   ledger: Ledger,
   protections: Protections,
 }
   claim @ledger.is_replay_of(@events)
   claim @events.all_distinct(event => event.name)
-  claim every event in @events { event.places_players_once() and @ledger.scale_splits(event) }
+  claim every event in @events { event.lists_players_once() and @ledger.scale_splits(event) }
+  claim @protections.is_replay_of(@ledger, @absences, @events)
+  claim are_allowed(@ledger, @absences, @events)
+  claim every later in 0..@absences.size {
+    every earlier in 0..later { @absences[earlier].first_day <= @absences[later].first_day }
+  }
 
 // Fails if the history contradicts itself, or uses a protected rank that the rules don't allow.
 pub fn Circuit.replay(take history: History) -> Circuit {
   claim if succeeds {
     identical(result.ledger.rules, old history.rules)
       and is_permutation(result.events, old history.events)
+      and is_permutation(result.absences, old history.absences)
   }
 
   history.check()
@@ -34,15 +41,9 @@ pub fn Circuit.replay(take history: History) -> Circuit {
   in_order = events.sorted_by(event => (event.first_day, event.name[..]))
   ledger = Ledger.replay(rules, in_order)
 
-  var protections = Protections.new(absences.map(absence => {
-    eve = ranking_on(ledger, absence.first_day.day_number() - 1)
-    rank = eve.first_where(row => row.player == absence.player)?.rank
-    Protection.new(absence, rank, ledger.rules.protection)
-  }))
-
-  for event in in_order { protections.enter(event) }
-
-  Circuit { events: in_order, ledger, protections }
+  by_date = absences.sorted_by(absence => absence.first_day)
+  protections = Protections.replay(ledger, by_date, in_order)
+  Circuit { events: in_order, absences: proof_only(by_date), ledger, protections }
 }
 
 pub data Standing { rank: Rank, player: Text, points: Fraction, division: Text?, is_invited: Bool }

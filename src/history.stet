@@ -76,9 +76,11 @@ pub spec fn Event.tie_of(self, player: Str) -> Int? {
   @finish.find_where(tie => tie.any(name => name == player))
 }
 
-// Nobody is in two of an event's ties, or twice in one.
-pub spec fn Event.places_players_once(self) -> Bool {
-  every at, tie in @finish {
+pub spec fn Event.protects(self, player: Str) -> Bool { @protected.any(name => name == player) }
+
+// Nobody is protected twice, or in two of an event's ties, or twice in one.
+pub spec fn Event.lists_players_once(self) -> Bool {
+  @protected.all_distinct(player => player) and every at, tie in @finish {
     every i, player in tie {
       not tie[..i].has(player) and every better in 0..at { not @finish[better].has(player) }
     }
@@ -109,7 +111,7 @@ pub fn History.check(self) {
   claim if succeeds { @events.all_distinct(event => event.name) }
   claim if succeeds {
     every event in @events {
-      event.places_players_once() and @rules.tables.has(event.table)
+      event.lists_players_once() and @rules.tables.has(event.table)
     }
   }
 
@@ -118,7 +120,7 @@ pub fn History.check(self) {
     invariant @events[..at].all_distinct(done => done.name)
     invariant every done in @events[..at] { event_names.has(unicode.name_key(done.name)) }
     invariant every done in @events[..at] {
-      done.places_players_once() and @rules.tables.has(done.table)
+      done.lists_players_once() and @rules.tables.has(done.table)
     }
 
     if not event_names.add(unicode.name_key(event.name)) { fail Problem.repeated_event(event.name) }
@@ -131,7 +133,7 @@ pub fn History.check(self) {
 }
 
 fn Event.check_players(self) {
-  claim if succeeds { @places_players_once() }
+  claim if succeeds { @lists_players_once() }
 
   players = @players()
   if first_repeat(players) is some(player) { fail Problem.repeated_player(@name, player) }

@@ -24,7 +24,7 @@ pub fn Ledger.new(take rules: Rules, take scale: Scale) -> Ledger {
 
 // Returns the ledger of some events, which are in order of their first days.
 pub fn Ledger.replay(take rules: Rules, events: [Event]) -> Ledger {
-  proved require every event in events { event.places_players_once() }
+  proved require every event in events { event.lists_players_once() }
   proved require every later in 0..events.size {
     every earlier in 0..later { events[earlier].first_day <= events[later].first_day }
   }
@@ -51,7 +51,7 @@ pub fn Ledger.replay(take rules: Rules, events: [Event]) -> Ledger {
 // Values an event and gives its players their results. Record events in order of their first days,
 // so that all those which ended before this one began are already here.
 pub fn Ledger.record(edit self, event: Event) {
-  proved require event.places_players_once()
+  proved require event.lists_players_once()
   proved require @scale_splits(event)
 
   claim identical(@rules, old @rules), identical(@scale, old @scale)

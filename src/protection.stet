@@ -1,7 +1,11 @@
 // Protected ranks. A player who's back from an approved absence may enter a few events on the rank
 // that they had when it began.
+part proofs/protection
+
 import time { Date, days_between }
 import ./history { Absence, Event }
+import ./ledger { Ledger }
+import ./ranking { rank_of, ranking_on }
 import ./rules { ProtectionRules, Rank }
 
 // What one absence entitles its player to. `entered` has the first day of each event it was used
@@ -65,11 +69,54 @@ pub fn Protection.enter(edit self, date: Date) fails Refusal {
 // Every player's protections, each in order of their absences.
 pub type Protections { pub readonly by_player: Map<Text, List<Protection>> }
 
-pub fn Protections.new(take all: List<Protection>) -> Protections {
-  var by_player = Map<Text, List<Protection>>()
-  all.sort_by(each => each.absence.first_day)
-  for each in take all { by_player.get_or_insert(each.absence.player, []).push(each) }
-  Protections { by_player }
+// Returns what the absences protect, and what the events use of it. The absences are in order of
+// their first days, and the ledger has every event.
+pub fn Protections.replay(ledger: Ledger, absences: [Absence], events: [Event]) -> Protections {
+  proved require every event in events { event.lists_players_once() }
+
+  claim succeeds == are_allowed(ledger, absences, events)
+  claim if succeeds { result.is_replay_of(ledger, absences, events) }
+
+  var protections = Protections.new(ledger, absences)
+  for at, event in events {
+    invariant protections.is_replay_of(ledger, absences, events[..at])
+    invariant are_allowed(ledger, absences, events[..at])
+
+    spec before = protections
+    proof next_event_is_allowed(before, ledger, absences, events, at)
+    protections.enter(event)
+    proof entering_keeps_replay(before, protections, ledger, absences, events[..at], event)
+  }
+
+  protections
+}
+
+fn Protections.new(ledger: Ledger, absences: [Absence]) -> Protections {
+  claim result.is_replay_of(ledger, absences, [])
+
+  var protections = Protections { by_player: Map() }
+  for at, absence in absences {
+    invariant every player: Text {
+      protections.of(player).map(each => each.absence) == absences_of(absences[..at], player)
+    }
+
+    invariant every player: Text {
+      every each in protections.of(player) { each.is_granted_by(ledger) and each.entered == [] }
+    }
+
+    rank = rank_before(ledger, absence)
+    protections.by_player.get_or_insert(absence.player, [])
+      .push(Protection.new(absence, rank, ledger.rules.protection))
+  }
+
+  protections
+}
+
+fn rank_before(ledger: Ledger, absence: Absence) -> Rank? {
+  claim result == kept_rank(ledger, absence)
+
+  eve = ranking_on(ledger, absence.first_day.day_number() - 1)
+  eve.first_where(row => row.player == absence.player)?.rank
 }
 
 // Returns the protection from a player's latest absence. Going away again ends the one before.
@@ -84,12 +131,89 @@ pub Refused is Shown {
 }
 
 // Uses an entry for each player who entered this event on a protected rank.
-pub fn Protections.enter(edit self, event: Event) fails Refused {
-  for player in event.protected {
+fn Protections.enter(edit self, event: Event) fails Refused {
+  proved require event.lists_players_once()
+
+  claim succeeds == every player in event.protected { (old self).accepts(player, event.first_day) }
+  claim if succeeds {
+    every player: Text {
+      is_after_entry((old self).of(player), @of(player), event.protects(player), event.first_day)
+    }
+  }
+
+  for at, player in event.protected {
+    invariant every done in event.protected[..at] { (old self).accepts(done, event.first_day) }
+    invariant every other: Text {
+      is_after_entry(
+        (old self).of(other),
+        @of(other),
+        event.protected[..at].any(done => done == other),
+        event.first_day,
+      )
+    }
+
+    prove @of(player) == (old self).of(player)
     edit protection = @latest(player, event.first_day)
       else fail Refused { event: event.name, player, reason: :not_back }
     protection.enter(event.first_day) catch reason {
       fail Refused { event: event.name, player, reason }
     }
   }
+}
+
+pub spec fn Protections.of(self, player: Str) -> [Protection] { @by_player.get(player) else [] }
+
+pub spec fn absences_of(absences: [Absence], player: Str) -> [Absence] {
+  absences.filter(each => each.player == player)
+}
+
+// The position among a player's absences of the last one that had begun by `date`.
+pub spec fn latest_of(own: [Absence], date: Date) -> Int? {
+  own.find_last_where(each => each.first_day <= date)
+}
+
+// The rank that an absence protects: the player's on the day before it began.
+pub spec fn kept_rank(ledger: Ledger, absence: Absence) -> Int? {
+  rank_of(ledger, absence.player, absence.first_day.day_number() - 1)
+}
+
+// The first days of the events that a player entered on their absence number `at`.
+pub spec fn entries_on(events: [Event], player: Str, own: [Absence], at: Int) -> [Date] {
+  events
+    .filter(event => event.protects(player) and latest_of(own, event.first_day) == at)
+    .map(event => event.first_day)
+}
+
+// Each protected entry comes soon after the player's latest absence, which had a rank to protect
+// and isn't used too often.
+pub spec fn are_allowed(ledger: Ledger, absences: [Absence], events: [Event]) -> Bool {
+  limits = ledger.rules.protection
+  every event in events {
+    every player in event.protected {
+      own = absences_of(absences, player)
+      latest_of(own, event.first_day) is some(at)
+        and kept_rank(ledger, own[at]) is not none
+        and 1 <= event.first_day.day_number() - own[at].last_day.day_number() <= limits.within_days
+        and entries_on(events, player, own, at).size <= limits.entries
+    }
+  }
+}
+
+// Each absence has one protection, with the rank that it protects and the entries that used it.
+pub spec fn Protections.is_replay_of(
+  self,
+  ledger: Ledger,
+  absences: [Absence],
+  events: [Event],
+) -> Bool {
+  every player: Text {
+    own = absences_of(absences, player)
+    @of(player).map(each => each.absence) == own and every at, each in @of(player) {
+      each.is_granted_by(ledger) and each.entered == entries_on(events, player, own, at)
+    }
+  }
+}
+
+pub spec fn Protection.is_granted_by(self, ledger: Ledger) -> Bool {
+  @rank == kept_rank(ledger, @absence) and @limits == ledger.rules.protection
 }
