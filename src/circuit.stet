@@ -7,9 +7,9 @@ import ./fraction { Fraction }
 import ./history { Absence, Event, History, keeps_results }
 import ./ledger { Ledger }
 import ./proofs/extra_results
-import ./protection { Protections, are_allowed }
-import ./ranking { rank_of, ranking_on }
-import ./rules { Percent, Rank }
+import ./protection { Protections, absences_of, are_allowed, entries_on, kept_rank, latest_of }
+import ./ranking { more_points_rank_no_lower, rank_of, ranking_on, ranks_on }
+import ./rules { Name, Percent, Rank }
 import ./scale
 import ./target { Chase }
 
@@ -96,8 +96,15 @@ pub data ProtectedRank { player: Text, rank: Rank, entries_left: Size, days_left
 
 // Returns the protected ranks that are in force on `date` and have entries left, best first.
 pub fn Circuit.protected_ranks(self, date: Date) -> List<ProtectedRank> {
+  claim every row: ProtectedRank { result.has(row) == @is_in_force(row, date) }
+
   var found = List<ProtectedRank>()
   for player, _ in @protections.by_player {
+    invariant every row in found { @is_in_force(row, date) }
+    invariant every row: ProtectedRank {
+      if @is_in_force(row, date) and not _rest.has(row.player) { found.has(row) }
+    }
+
     protection = @protections.latest(player, date) else continue
     rank = protection.rank else continue
     entries_left = protection.entries_left(date)
@@ -112,6 +119,20 @@ pub fn Circuit.protected_ranks(self, date: Date) -> List<ProtectedRank> {
   }
 
   found.sorted_by(row => (row.rank, row.player[..]))
+}
+
+// The row is what's left of its player's latest absence at the end of `date`, and can still be
+// used.
+pub spec fn Circuit.is_in_force(self, row: ProtectedRank, date: Date) -> Bool {
+  limits = @ledger.rules.protection
+  away = absences_of(@absences, row.player)
+  at = latest_of(away, date) else return false
+  back_for = date.day_number() - away[at].last_day.day_number()
+  used = entries_on(@events, row.player, away, at).count(first_day => first_day <= date)
+  kept_rank(@ledger, away[at]) == row.rank
+    and back_for >= 1
+    and row.days_left == limits.within_days - back_for >= 0
+    and row.entries_left == limits.entries - used > 0
 }
 
 pub data UnknownEvent { name: Text }
@@ -164,26 +185,85 @@ pub data Entry { player: Text, rank: Rank?, is_protected: Bool, division: Text?,
 // Returns an event's players by their ranks on its eve, best first. One who uses a protected rank
 // gets the better of that and their own, and comes after anyone who holds the same rank outright.
 pub fn Circuit.entries(self, event_name: Str) -> List<Entry> {
+  claim if succeeds {
+    event = @event(event_name)
+    is_permutation(result.map(row => row.player), event.field().map(player => Text(player)))
+      and every row in result { @is_entry_to(event, row) }
+  }
+
+  claim if succeeds {
+    every later in 0..result.size {
+      every earlier in 0..later {
+        if result[later].rank is some(worse) {
+          result[earlier].rank is some(held) and held <= worse
+        }
+      }
+    }
+  }
+
+  // Nobody is ranked below, or left uninvited in favor of, a player who had no more points on the
+  // eve, unless that player is on a protected rank.
+  claim if succeeds {
+    eve = @event(event_name).first_day.day_number() - 1
+    every a in result {
+      every b in result {
+        if not b.is_protected
+            and @ledger.ticks_of(a.player, eve) >= @ledger.ticks_of(b.player, eve) {
+          (a.is_invited or not b.is_invited)
+            and if b.rank is some(theirs) { a.rank is some(held) and held <= theirs }
+        }
+      }
+    }
+  }
+
   event = @event(event_name)
-  own_ranks = Map.of(ranking_on(@ledger, event.eve()), row => (row.player, row.rank))
-  entries = event.players().map(player => {
-    var rank: Rank? = own_ranks.get(player), is_protected = false
-    if event.protected.has(player) {
-      kept = @protections.latest(player, event.first_day)?.rank else panic("the replay allowed it")
-      is_protected = rank is not some(own) or kept < own
-      if is_protected { rank = kept }
-    }
+  own_ranks = ranks_on(@ledger, event.eve())
+  entries = event.players().map(player => @entry(event, player, own_ranks.get(player)))
+  prove entries.map(row => row.player) == event.field().map(player => Text(player))
+  spec unsorted = entries
+  rows =
+    entries.sorted_by(row => (row.rank is none, row.rank else 1, row.is_protected, row.player[..]))
+  proof permutation_map(rows, unsorted, row => row.player)
+  proof more_points_rank_no_lower(@ledger, event.eve())
+  rows
+}
 
-    Entry {
-      player,
-      rank,
-      is_protected,
-      division: @ledger.rules.division(rank),
-      is_invited: @ledger.rules.is_invited(rank),
-    }
-  })
+fn Circuit.entry(self, event: Event, player: Name, own_rank: Rank?) -> Entry {
+  claim result.player == player
+  claim if own_rank == rank_of(@ledger, player, event.first_day.day_number() - 1) {
+    @is_entry_to(event, result)
+  }
 
-  entries.sorted_by(row => (row.rank is none, row.rank else 1, row.is_protected, row.player[..]))
+  var rank = own_rank, is_protected = false
+  if event.protected.has(player) {
+    kept = @protections.latest(player, event.first_day)?.rank else panic("the replay allowed it")
+    is_protected = rank is not some(own) or kept < own
+    if is_protected { rank = kept }
+  }
+
+  Entry {
+    player,
+    rank,
+    is_protected,
+    division: @ledger.rules.division(rank),
+    is_invited: @ledger.rules.is_invited(rank),
+  }
+}
+
+// The row has its player's rank on the eve, or the one that their latest absence protects if they
+// use that and it's better. That rank alone decides the invitation.
+pub spec fn Circuit.is_entry_to(self, event: Event, row: Entry) -> Bool {
+  own = rank_of(@ledger, row.player, event.first_day.day_number() - 1)
+  away = absences_of(@absences, row.player)
+  kept = if event.protects(row.player) and latest_of(away, event.first_day) is some(at) {
+    kept_rank(@ledger, away[at])
+  } else {
+    none
+  }
+
+  row.is_protected == (kept is some(rank) and (own is not some(held) or rank < held))
+    and row.rank == (if row.is_protected { kept } else { own })
+    and row.is_invited == (row.rank is some(entered) and entered <= @ledger.rules.invitations)
 }
 
 // Returns what players will lose after `today` and through `last_day`, if they don't play again.
@@ -242,4 +322,25 @@ pub proof fn extra_results_never_lower(before: Circuit, after: Circuit, date: Da
       }
     }
   }
+}
+
+// However the absences are found, nobody enters on a protected rank who hasn't just had one, and
+// nobody does it more often than all of their absences allow.
+pub proof fn protection_is_earned(circuit: Circuit, player: Text) {
+  spec limits = circuit.ledger.rules.protection
+
+  claim every event in circuit.events {
+    if event.protects(player) {
+      circuit.absences.any(absence => {
+        absence.player == player
+          and absence.last_day < event.first_day
+          and event.first_day.day_number() <= absence.last_day.day_number() + limits.within_days
+      })
+    }
+  }
+
+  claim circuit.events.count(event => event.protects(player))
+    <= limits.entries * circuit.absences.count(absence => absence.player == player)
+
+  protection.entries_are_limited(circuit.ledger, circuit.absences, circuit.events, player)
 }

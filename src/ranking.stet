@@ -34,6 +34,13 @@ pub fn ranking_on(ledger: Ledger, day: Int) -> List<Ranked> {
   rows
 }
 
+// Returns the rank of each player who has points at the end of `day`.
+pub fn ranks_on(ledger: Ledger, day: Int) -> Map<Text, Rank> {
+  claim every player: Text { result.get(player) == rank_of(ledger, player, day) }
+
+  Map.of(ranking_on(ledger, day), row => (row.player, row.rank))
+}
+
 // The totals of all who have points at the end of `day`.
 pub spec fn totals_of(ledger: Ledger, day: Int) -> [Int] {
   ledger.results.entry_list()

@@ -65,3 +65,53 @@ proof fn entering_keeps_replay(
   claim after.is_replay_of(ledger, absences, done + [next])
   claim are_allowed(ledger, absences, done + [next])
 }
+
+pub proof fn entries_are_limited(
+  ledger: Ledger,
+  absences: [Absence],
+  events: [Event],
+  player: Text,
+) {
+  spec own = absences_of(absences, player)
+  spec limit = ledger.rules.protection.entries
+
+  require are_allowed(ledger, absences, events)
+
+  claim events.count(event => event.protects(player)) <= limit * own.size
+
+  prove every at in 0..own.size { entries_on(events, player, own, at).size <= limit } by {
+    if events.first_where(event => event.protects(player) and latest_of(own, event.first_day) == at)
+        is some(event) {
+      prove event.protects(player)
+    }
+  }
+
+  first_absences_are_limited(events, player, own, limit, own.size)
+  count_same(
+    events,
+    event => event.protects(player),
+    event => uses_one_of_first(event, player, own, own.size),
+  )
+}
+
+spec fn uses_one_of_first(event: Event, player: Str, own: [Absence], count: Int) -> Bool {
+  event.protects(player) and latest_of(own, event.first_day) is some(at) and at < count
+}
+
+proof fn first_absences_are_limited(
+  events: [Event],
+  player: Text,
+  own: [Absence],
+  limit: Int,
+  count: Int,
+) {
+  require count >= 0, every at in 0..count { entries_on(events, player, own, at).size <= limit }
+  claim events.count(event => uses_one_of_first(event, player, own, count)) <= limit * count
+
+  if count > 0 {
+    first_absences_are_limited(events, player, own, limit, count - 1)
+    prove events.count(event => uses_one_of_first(event, player, own, count))
+      == events.count(event => uses_one_of_first(event, player, own, count - 1))
+        + entries_on(events, player, own, count - 1).size
+  }
+}

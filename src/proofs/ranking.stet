@@ -88,3 +88,14 @@ proof fn ranks_are_by_the_totals(ledger: Ledger, day: Int, scores: [Score], rows
   prove ranked.map(score => score.total.value()) == rows.map(row => row.total.value())
   permutation_transitive(rows.map(row => row.total.value()), totals, totals_of(ledger, day))
 }
+
+pub proof fn more_points_rank_no_lower(ledger: Ledger, day: Int) {
+  claim every a: Text {
+    every b: Text {
+      if ledger.ticks_of(a, day) >= ledger.ticks_of(b, day)
+          and rank_of(ledger, b, day) is some(theirs) {
+        rank_of(ledger, a, day) is some(held) and held <= theirs
+      }
+    }
+  }
+}
