@@ -275,6 +275,11 @@ pub fn Circuit.defenses(self, today: Date, last_day: Date) -> List<Defense> {
 
 // Returns the finish that each of an event's players needs, to reach `today`'s invitation line.
 pub fn Circuit.chase(self, event_name: Str, today: Date) -> Chase {
+  spec day = today.day_number()
+  claim if succeeds {
+    target.is_chase(result, @ledger.as_of(day), @event(event_name), day)
+  }
+
   target.chase(@ledger, @event(event_name), today)
 }
 

@@ -105,6 +105,8 @@ pub fn Ledger.record(edit self, event: Event) {
 
 // Returns the ledger as it stood at the end of `day`, to see what follows if nobody plays again.
 pub fn Ledger.as_of(self, day: Int) -> Ledger {
+  claim result.is_as_of(self, day)
+
   var known = Ledger.new(@rules, @scale)
   for player, results in @results {
     known.results[player] = results.filter(each => each.ended <= day)
@@ -174,6 +176,15 @@ pub spec fn Ledger.is_replay_of(self, events: [Event]) -> Bool {
   every player: Text {
     @wins(player) == events.flat_map(event => @due(event, player))
   }
+}
+
+// This has all that `whole` had by the end of `day`, and nothing later.
+pub spec fn Ledger.is_as_of(self, whole: Ledger, day: Int) -> Bool {
+  identical(@rules, whole.rules)
+    and identical(@scale, whole.scale)
+    and @results.entry_list().map(entry => entry.key)
+      == whole.results.entry_list().map(entry => entry.key)
+    and every player: Text { @wins(player) == whole.finished_by(player, day) }
 }
 
 pub spec fn Ledger.scale_splits(self, event: Event) -> Bool {
