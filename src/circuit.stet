@@ -7,6 +7,7 @@ import ./fraction { Fraction }
 import ./history { Absence, Event, History, keeps_results }
 import ./ledger { Ledger }
 import ./proofs/extra_results
+import ./proofs/played_out
 import ./protection { Protections, absences_of, are_allowed, entries_on, kept_rank, latest_of }
 import ./ranking { more_points_rank_no_lower, rank_of, ranking_on, ranks_on }
 import ./rules { Name, Percent, Rank }
@@ -348,4 +349,62 @@ pub proof fn protection_is_earned(circuit: Circuit, player: Text) {
     <= limits.entries * circuit.absences.count(absence => absence.player == player)
 
   protection.entries_are_limited(circuit.ledger, circuit.absences, circuit.events, player)
+}
+
+// Say that the event is played out, with no other new results, and a player finishes alone in some
+// place. They're then on or above today's line exactly if their target said that they would be.
+pub proof fn target_comes_true(
+  circuit: Circuit,
+  event_name: Str,
+  today: Date,
+  later: Circuit,
+  played: Event,
+  player: Text,
+  place: Int,
+) {
+  spec done = played_out.finished_events(circuit.events, today.day_number())
+
+  require identical(circuit.ledger.rules, later.ledger.rules)
+  require circuit.event(event_name) returns planned and played.plays_out(planned)
+  require played.has_alone_in(place, player), later.events.has(played)
+  require every each in done { later.events.has(each) }
+  require every each in later.events { each.finish.size == 0 or each == played or done.has(each) }
+
+  claim if circuit.chase(event_name, today) returns chase
+      and later.standings(played.last_day) returns rows {
+    every row in chase.targets {
+      if row.player == player {
+        row.need.is_met_by(place) == rows.any(
+          now => now.player == player
+            and (chase.line is not some(line) or now.points.is_at_least(line))
+        )
+      }
+    }
+  }
+
+  if circuit.chase(event_name, today) returns chase
+      and later.standings(played.last_day) returns rows {
+    spec day = today.day_number()
+    spec planned = circuit.event(event_name)
+    spec known = circuit.ledger.as_of(day)
+    spec expected = target.total_after(known, planned, player, place)
+    spec real = later.ledger.ticks_of(player, played.last_day.day_number())
+    played_out.as_of_is_sound(circuit.ledger, circuit.events, known, day)
+    prove circuit.events.has(planned)
+    prove every each in done {
+      each.name != played.name and each.last_day <= played.last_day
+    }
+
+    played_out.total_is_as_planned(
+      known, done, later.ledger, later.events, planned, played, player, place,
+    )
+    played_out.place_is_in_the_field(played, player, place)
+    prove 1 <= place <= planned.field().size
+    played_out.same_total_reaches_line(
+      known, planned, day, chase, expected, later.ledger.scale, real,
+    )
+    prove target.reaches_line(known, day, expected) == rows.any(
+      now => now.player == player and (chase.line is not some(line) or now.points.is_at_least(line))
+    )
+  }
 }

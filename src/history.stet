@@ -106,6 +106,21 @@ pub spec fn keeps_results(before: [Event], after: [Event], day: Int) -> Bool {
   }
 }
 
+// This is the planned event, and just its players took part.
+pub spec fn Event.plays_out(self, planned: Event) -> Bool {
+  @name == planned.name
+    and @table == planned.table
+    and @first_day == planned.first_day
+    and @last_day == planned.last_day
+    and is_permutation(@field(), planned.field())
+}
+
+pub spec fn Event.has_alone_in(self, place: Int, player: Str) -> Bool {
+  @tie_of(player) is some(at)
+    and @finish[at].size == 1
+    and place == 1 + @finish[..at].sum(better => better.size)
+}
+
 // Fails with the first Problem that it finds.
 pub fn History.check(self) {
   claim if succeeds { @events.all_distinct(event => event.name) }

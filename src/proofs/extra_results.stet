@@ -137,13 +137,24 @@ proof fn value_is_no_lower(a: Ledger, was: Event, b: Ledger, now: Event) {
 }
 
 // What a player's result at an event is worth at the end of `day`, or 0 if there's none by then.
-spec fn worth(ledger: Ledger, event: Event, player: Str, day: Int) -> Int {
+pub spec fn worth(ledger: Ledger, event: Event, player: Str, day: Int) -> Int {
   live_worths(ledger.rules, ledger.due(event, player).filter(each => each.ended <= day), day).sum()
 }
 
-proof fn worth_is_no_lower(a: Ledger, was: Event, b: Ledger, now: Event, player: Str, day: Int) {
+pub spec fn splits_tie(ledger: Ledger, event: Event, player: Str) -> Bool {
+  event.tie_of(player) is not some(at) or ledger.scale.ties.value() % event.finish[at].size == 0
+}
+
+pub proof fn worth_is_no_lower(
+  a: Ledger,
+  was: Event,
+  b: Ledger,
+  now: Event,
+  player: Str,
+  day: Int,
+) {
   require identical(a.rules, b.rules), now.keeps_results_of(was), worth(a, was, player, day) > 0
-  require a.scale_splits(was), b.scale_splits(now), a.value_of(was) <= b.value_of(now)
+  require splits_tie(a, was, player), splits_tie(b, now, player), a.value_of(was) <= b.value_of(now)
   claim worth(a, was, player, day) * b.scale.ties.value()
     <= worth(b, now, player, day) * a.scale.ties.value()
 
@@ -196,7 +207,7 @@ proof fn share_is_no_lower(
 }
 
 // A total is the best of what each event is worth, since an event that's worth 0 changes nothing.
-proof fn total_by_events(ledger: Ledger, events: [Event], player: Str, day: Int, count: Int) {
+pub proof fn total_by_events(ledger: Ledger, events: [Event], player: Str, day: Int, count: Int) {
   spec wins = events.flat_map(event => ledger.due(event, player))
   claim best_sum(live_worths(ledger.rules, wins.filter(each => each.ended <= day), day), count)
     == best_sum(events.map(event => worth(ledger, event, player, day)), count)
@@ -220,14 +231,20 @@ proof fn total_by_events(ledger: Ledger, events: [Event], player: Str, day: Int,
   }
 }
 
-spec data Named { name: Text, worth: Int }
+pub spec data Named { name: Text, worth: Int }
 
-spec fn is_matched(was: Named, times: Int, has: [Named], their_times: Int) -> Bool {
+pub spec fn is_matched(was: Named, times: Int, has: [Named], their_times: Int) -> Bool {
   has.any(now => now.name == was.name and was.worth * times <= now.worth * their_times)
 }
 
 // If each worth has its own match that's no smaller, the best of the matches is no smaller.
-proof fn best_is_no_lower(had: [Named], times: Int, has: [Named], their_times: Int, count: Int) {
+pub proof fn best_is_no_lower(
+  had: [Named],
+  times: Int,
+  has: [Named],
+  their_times: Int,
+  count: Int,
+) {
   require times > 0, their_times > 0, had.all_distinct(each => each.name)
   require every was in had {
     if was.worth > 0 { is_matched(was, times, has, their_times) }
