@@ -5,7 +5,7 @@ import unicode
 import ./fading { Defense }
 import ./fraction { Fraction }
 import ./history { Absence, Event, History, keeps_results }
-import ./ledger { Ledger }
+import ./ledger { Ledger, named_win_is_due, win_of }
 import ./proofs/extra_results
 import ./proofs/played_out
 import ./protection { Protections, absences_of, are_allowed, entries_on, kept_rank, latest_of }
@@ -143,6 +143,10 @@ pub UnknownEvent is Shown {
 }
 
 pub fn Circuit.event(self, name: Str) -> read Event {
+  claim if succeeds {
+    @events.has(result) and unicode.name_key(result.name) == unicode.name_key(name)
+  }
+
   key = unicode.name_key(name)
   @events.first_where(event => unicode.name_key(event.name) == key) else fail UnknownEvent { name }
 }
@@ -160,24 +164,79 @@ pub fn Circuit.value(self, event_name: Str) -> Nat {
 
 // Returns what each player won at an event, from first place to last.
 pub fn Circuit.payouts(self, event_name: Str) -> List<Payout> {
+  claim if succeeds {
+    event = @event(event_name)
+    result.map(row => row.player) == event.finish.flat_map(tie => tie).map(name => Text(name))
+      and every row in result { @is_payout_of(event, row) }
+  }
+
   event = @event(event_name)
   var payouts = List<Payout>()
-  for tie in event.finish {
+  for at, tie in event.finish {
+    invariant payouts.size == event.finish[..at].sum(better => better.size)
+    invariant payouts.map(row => row.player)
+      == event.finish[..at].flat_map(better => better).map(name => Text(name))
+    invariant every row in payouts { @is_payout_of(event, row) }
+
     place = payouts.size + 1
-    for player in tie {
-      won = @ledger.results.get(player)?.first_where(each => each.event == event.name)
-        else panic("every event was recorded")
+    for i, player in tie {
+      invariant payouts.size == place - 1 + i
+      invariant payouts.map(row => row.player)
+        == (event.finish[..at].flat_map(better => better) + tie[..i]).map(name => Text(name))
+      invariant every row in payouts { @is_payout_of(event, row) }
+
+      prove event.tie_of(player) == at
       payouts.push(Payout {
         place,
         is_tied: tie.size > 1,
         player,
         adds: @ledger.strength(player, event.eve()),
-        points: @ledger.scale.points(won.award.worth(100)),
+        points: @points_won(event, player),
       })
     }
   }
 
   payouts
+}
+
+fn Circuit.points_won(self, event: Event, player: Str) -> Fraction {
+  proved require @events.has(event)
+  claim @is_equal_share(event, player, result)
+
+  won = @ledger.results.get(player)?.first_where(each => each.event == event.name)
+    else panic("every event was recorded")
+  prove @ledger.wins(player).has(win_of(won))
+  proof named_win_is_due(@ledger, @events, event, player, win_of(won))
+  points = @ledger.scale.points(won.award.worth(100))
+  spec at = event.tie_of(player) else 0
+  proof scale.share_is_equal(
+    @ledger.scale,
+    @ledger.rules.tables.get(event.table) else [],
+    @ledger.value_of(event),
+    event.finish[..at].sum(better => better.size),
+    event.finish[at].size,
+    points,
+  )
+  points
+}
+
+pub spec fn Circuit.is_payout_of(self, event: Event, row: Payout) -> Bool {
+  at = event.tie_of(row.player) else return false
+  row.place == 1 + event.finish[..at].sum(better => better.size)
+    and row.is_tied == (event.finish[at].size > 1)
+    and row.adds == @ledger.strength_of(row.player, event.first_day.day_number() - 1)
+    and @is_equal_share(event, row.player, row.points)
+}
+
+// These points, times the number in the player's tie, are exactly what the table pays for the tie's
+// places at the event's value. The pot is in hundredths, and the value is a percentage.
+pub spec fn Circuit.is_equal_share(self, event: Event, player: Str, points: Fraction) -> Bool {
+  at = event.tie_of(player) else return false
+  tied = event.finish[at].size
+  table = @ledger.rules.tables.get(event.table) else []
+  pot = scale.pot(table, event.finish[..at].sum(better => better.size), tied)
+  points.numerator.value() * tied * 10_000
+    == pot * @ledger.value_of(event) * points.denominator.value()
 }
 
 // `rank` is the one that the player enters on, which decides the division and the invitation.

@@ -129,3 +129,25 @@ pub fn Scale.award(self, table: [Points], value: Nat, ahead: Size, tied: Count) 
 
   Award { one_percent: divide_exactly(hundredths.mul(value).mul(@ties), nat(tied)) }
 }
+
+pub proof fn share_is_equal(
+  scale: Scale,
+  table: [Points],
+  value: Int,
+  ahead: Int,
+  tied: Int,
+  points: Fraction,
+) {
+  require tied > 0, scale.ties.value() % tied == 0
+  require scale.is_exactly(points, scale.share(table, value, ahead, tied) * 100)
+  claim points.numerator.value() * tied * 10_000
+    == pot(table, ahead, tied) * value * points.denominator.value()
+
+  spec part = scale.ties.value() / tied
+  prove scale.ties.value() == part * tied and part > 0
+  scaling_keeps_order(
+    points.numerator.value() * tied * 10_000,
+    pot(table, ahead, tied) * value * points.denominator.value(),
+    part,
+  )
+}

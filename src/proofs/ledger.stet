@@ -40,3 +40,23 @@ proof fn same_value(a: Ledger, b: Ledger, event: Event) {
 
   claim a.value_of(event) == b.value_of(event)
 }
+
+// No two events share a name, so a result with an event's name is the one that the event owes.
+pub proof fn named_win_is_due(
+  ledger: Ledger,
+  events: [Event],
+  event: Event,
+  player: Str,
+  win: Win,
+) {
+  require events.all_distinct(each => each.name), events.has(event), win.event == event.name
+  require events.flat_map(each => ledger.due(each, player)).has(win)
+  claim ledger.due(event, player) == [win]
+
+  prove events.any(each => ledger.due(each, player).has(win))
+
+  if events.first_where(each => ledger.due(each, player).has(win)) is some(owing) {
+    prove owing.name == event.name
+    prove identical(owing, event)
+  }
+}
