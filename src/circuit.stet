@@ -1,4 +1,6 @@
 // The library's front door: replay a History once, and then ask the Circuit about any date.
+part guarantees
+
 import big { Nat }
 import time { Date }
 import unicode
@@ -341,129 +343,4 @@ pub fn Circuit.chase(self, event_name: Str, today: Date) -> Chase {
   }
 
   target.chase(@ledger, @event(event_name), today)
-}
-
-// An event's value depends on nothing but the rules, its own first day and players, and the events
-// that had ended before it began. Other events, absences and the order of the file don't matter.
-pub proof fn value_goes_by_earlier_events(a: Circuit, b: Circuit, event: Event) {
-  require identical(a.ledger.rules, b.ledger.rules)
-  require every each in a.events {
-    if each.last_day < event.first_day { b.events.has(each) }
-  }
-
-  require every each in b.events {
-    if each.last_day < event.first_day { a.events.has(each) }
-  }
-
-  claim a.ledger.value_of(event) == b.ledger.value_of(event)
-
-  extra_results.value_is_the_same(a.ledger, a.events, b.ledger, b.events, event)
-}
-
-// Extra results lower nobody's total, while everyone's other finishes and ties stay as they were.
-pub proof fn extra_results_never_lower(before: Circuit, after: Circuit, date: Date) {
-  spec day = date.day_number()
-
-  require identical(before.ledger.rules, after.ledger.rules)
-  require keeps_results(before.events, after.events, day)
-
-  claim if before.standings(date) returns old_rows and after.standings(date) returns new_rows {
-    every was in old_rows {
-      new_rows.any(now => now.player == was.player and now.points.is_at_least(was.points))
-    }
-  }
-
-  if before.standings(date) returns old_rows and after.standings(date) returns new_rows {
-    prove every was in old_rows {
-      new_rows.any(now => now.player == was.player and now.points.is_at_least(was.points))
-    } by {
-      spec (a, b) = (before.ledger, after.ledger)
-      spec (had, has) = (a.ticks_of(was.player, day), b.ticks_of(was.player, day))
-      extra_results.total_is_no_lower(a, before.events, b, after.events, was.player, day)
-      prove had > 0
-      prove has > 0
-      if new_rows.first_where(now => now.player == was.player) is some(now) {
-        scale.compare_as_ticks(b.scale, now.points, has, a.scale, was.points, had)
-      }
-    }
-  }
-}
-
-// However the absences are found, nobody enters on a protected rank who hasn't just had one, and
-// nobody does it more often than all of their absences allow.
-pub proof fn protection_is_earned(circuit: Circuit, player: Text) {
-  spec limits = circuit.ledger.rules.protection
-
-  claim every event in circuit.events {
-    if event.protects(player) {
-      circuit.absences.any(absence => {
-        absence.player == player
-          and absence.last_day < event.first_day
-          and event.first_day.day_number() <= absence.last_day.day_number() + limits.within_days
-      })
-    }
-  }
-
-  claim circuit.events.count(event => event.protects(player))
-    <= limits.entries * circuit.absences.count(absence => absence.player == player)
-
-  protection.entries_are_limited(circuit.ledger, circuit.absences, circuit.events, player)
-}
-
-// Say that the event is played out, with no other new results, and a player finishes alone in some
-// place. They're then on or above today's line exactly if their target said that they would be.
-pub proof fn target_comes_true(
-  circuit: Circuit,
-  event_name: Str,
-  today: Date,
-  later: Circuit,
-  played: Event,
-  player: Text,
-  place: Int,
-) {
-  spec done = played_out.finished_events(circuit.events, today.day_number())
-
-  require identical(circuit.ledger.rules, later.ledger.rules)
-  require circuit.event(event_name) returns planned and played.plays_out(planned)
-  require played.has_alone_in(place, player), later.events.has(played)
-  require every each in done { later.events.has(each) }
-  require every each in later.events { each.finish.size == 0 or each == played or done.has(each) }
-
-  claim if circuit.chase(event_name, today) returns chase
-      and later.standings(played.last_day) returns rows {
-    every row in chase.targets {
-      if row.player == player {
-        row.need.is_met_by(place) == rows.any(
-          now => now.player == player
-            and (chase.line is not some(line) or now.points.is_at_least(line))
-        )
-      }
-    }
-  }
-
-  if circuit.chase(event_name, today) returns chase
-      and later.standings(played.last_day) returns rows {
-    spec day = today.day_number()
-    spec planned = circuit.event(event_name)
-    spec known = circuit.ledger.as_of(day)
-    spec expected = target.total_after(known, planned, player, place)
-    spec real = later.ledger.ticks_of(player, played.last_day.day_number())
-    played_out.as_of_is_sound(circuit.ledger, circuit.events, known, day)
-    prove circuit.events.has(planned)
-    prove every each in done {
-      each.name != played.name and each.last_day <= played.last_day
-    }
-
-    played_out.total_is_as_planned(
-      known, done, later.ledger, later.events, planned, played, player, place,
-    )
-    played_out.place_is_in_the_field(played, player, place)
-    prove 1 <= place <= planned.field().size
-    played_out.same_total_reaches_line(
-      known, planned, day, chase, expected, later.ledger.scale, real,
-    )
-    prove target.reaches_line(known, day, expected) == rows.any(
-      now => now.player == player and (chase.line is not some(line) or now.points.is_at_least(line))
-    )
-  }
 }
