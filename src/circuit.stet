@@ -1,5 +1,5 @@
 // The library's front door: replay a History once, and then ask the Circuit about any date.
-part guarantees
+part guarantees, proofs/circuit
 
 import big { Nat }
 import time { Date }
@@ -11,7 +11,7 @@ import ./ledger { Ledger, named_win_is_due, win_of }
 import ./proofs/extra_results
 import ./proofs/played_out
 import ./protection { Protections, absences_of, are_allowed, entries_on, kept_rank, latest_of }
-import ./ranking { more_points_rank_no_lower, rank_of, ranking_on, ranks_on }
+import ./ranking { more_points_rank_no_lower, rank_of, ranking_on, ranks_on, totals_of }
 import ./rules { Name, Percent, Rank }
 import ./scale
 import ./target { Chase }
@@ -60,7 +60,8 @@ pub fn Circuit.standings(self, date: Date) -> List<Standing> {
       and row.is_invited == (row.rank <= @ledger.rules.invitations)
   }
 
-  claim result.all_distinct(row => row.player)
+  claim result.all_distinct(row => row.player), result.size == totals_of(@ledger, day).size
+  claim every at in 1..result.size { result[at - 1].rank <= result[at].rank }
   claim every player: Text {
     if @ledger.ticks_of(player, day) > 0 { result.any(row => row.player == player) }
   }

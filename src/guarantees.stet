@@ -68,6 +68,28 @@ pub proof fn protection_is_earned(circuit: Circuit, player: Text) {
   protection.entries_are_limited(circuit.ledger, circuit.absences, circuit.events, player)
 }
 
+// The line that a target aims at is a total in today's standings, and those who are invited there
+// are just those who reach it.
+pub proof fn line_is_todays(circuit: Circuit, event_name: Str, today: Date) {
+  claim if circuit.chase(event_name, today) returns chase
+      and circuit.standings(today) returns rows {
+    (chase.line is none) == (rows.size < circuit.ledger.rules.invitations)
+      and if chase.line is some(line) {
+        rows.any(row => row.is_invited and line.is_at_least(row.points))
+          and every row in rows { row.is_invited == row.points.is_at_least(line) }
+      }
+  }
+
+  if circuit.chase(event_name, today) returns chase and circuit.standings(today) returns rows {
+    spec day = today.day_number()
+    spec known = circuit.ledger.as_of(day)
+    played_out.as_of_has_the_totals(circuit.ledger, known, day)
+    if chase.line is some(line) {
+      line_divides_standings(circuit.ledger, known, day, line, rows)
+    }
+  }
+}
+
 // Say that the event is played out, with no other new results, and a player finishes alone in some
 // place. They're then on or above today's line exactly if their target said that they would be.
 pub proof fn target_comes_true(
@@ -120,8 +142,13 @@ pub proof fn target_comes_true(
     played_out.same_total_reaches_line(
       known, planned, day, chase, expected, later.ledger.scale, real,
     )
-    prove target.reaches_line(known, day, expected) == rows.any(
-      now => now.player == player and (chase.line is not some(line) or now.points.is_at_least(line))
+    row_reaches_line(
+      later.ledger,
+      played.last_day.day_number(),
+      rows,
+      player,
+      chase.line,
+      target.reaches_line(known, day, expected),
     )
   }
 }

@@ -142,6 +142,9 @@ test "playing the event out reaches the line from just the places that the targe
   expect chase.targets.size == entrants.size
 
   for row in chase.targets {
+    held = model.total(known, row.player, day_of(event.last_day))
+    expect row.held == model.fraction(held)
+    expect (row.need is :nothing) == (held > 0 and held >= line)
     for place in 1..=entrants.size {
       var finish = entrants.filter(player => player != row.player).map(player => Tie([player]))
       finish.insert(place - 1, [row.player])

@@ -40,6 +40,22 @@ pub proof fn as_of_is_sound(whole: Ledger, events: [Event], known: Ledger, day: 
   }
 }
 
+pub proof fn as_of_has_the_totals(whole: Ledger, known: Ledger, day: Int) {
+  require known.is_as_of(whole, day)
+  claim totals_of(known, day) == totals_of(whole, day)
+
+  spec (ours, theirs) = (known.results.entry_list(), whole.results.entry_list())
+  prove every at in 0..ours.size {
+    known.ticks_of(ours[at].key, day) == whole.ticks_of(theirs[at].key, day)
+  } by {
+    prove ours.map(entry => entry.key)[at] == theirs.map(entry => entry.key)[at]
+    earlier_day_decides(whole.wins(ours[at].key), day, day)
+  }
+
+  prove ours.map(entry => known.ticks_of(entry.key, day))
+    == theirs.map(entry => whole.ticks_of(entry.key, day))
+}
+
 proof fn earlier_day_decides(wins: [Win], eve: Int, day: Int) {
   require eve <= day
   claim wins.filter(each => each.ended <= day).filter(each => each.ended <= eve)

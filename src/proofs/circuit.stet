@@ -1,0 +1,100 @@
+part of circuit
+
+spec fn has_all_points(rows: [Standing], ledger: Ledger, day: Int) -> Bool {
+  (every row in rows {
+    ledger.scale.is_exactly(row.points, ledger.ticks_of(row.player, day))
+      and rank_of(ledger, row.player, day) == row.rank
+      and row.is_invited == (row.rank <= ledger.rules.invitations)
+  })
+    and every player: Text {
+      if ledger.ticks_of(player, day) > 0 { rows.any(row => row.player == player) }
+    }
+}
+
+proof fn line_divides_standings(
+  whole: Ledger,
+  known: Ledger,
+  day: Int,
+  line: Fraction,
+  rows: [Standing],
+) {
+  spec totals = totals_of(whole, day)
+
+  require identical(known.rules, whole.rules), identical(known.scale, whole.scale)
+  require totals_of(known, day) == totals, has_all_points(rows, whole, day)
+  require totals.any(
+    ticks => whole.scale.is_exactly(line, ticks) and target.is_line(known, day, ticks)
+  )
+
+  claim rows.any(row => row.is_invited and line.is_at_least(row.points))
+  claim every row in rows { row.is_invited == row.points.is_at_least(line) }
+
+  if totals.find_where(
+    ticks => whole.scale.is_exactly(line, ticks) and target.is_line(known, day, ticks)
+  ) is some(at) {
+    spec ticks = totals[at]
+    prove every row in rows { row.is_invited == row.points.is_at_least(line) } by {
+      spec own = whole.ticks_of(row.player, day)
+      compare_on_one_scale(whole.scale, row.points, own, line, ticks)
+      prove row.is_invited == (own >= ticks)
+    }
+
+    someone_has(whole, day, ticks)
+    if whole.results.entry_list().first_where(entry => whole.ticks_of(entry.key, day) == ticks)
+        is some(entry) {
+      prove rows.any(row => row.player == entry.key)
+      if rows.first_where(row => row.player == entry.key) is some(row) {
+        compare_on_one_scale(whole.scale, line, ticks, row.points, ticks)
+        prove row.is_invited and line.is_at_least(row.points)
+      }
+    }
+  }
+}
+
+proof fn someone_has(ledger: Ledger, day: Int, ticks: Int) {
+  require totals_of(ledger, day).has(ticks)
+  claim ticks > 0,
+    ledger.results.entry_list().any(entry => ledger.ticks_of(entry.key, day) == ticks)
+
+  prove ledger.results.entry_list().map(entry => ledger.ticks_of(entry.key, day)).has(ticks)
+}
+
+proof fn row_reaches_line(
+  ledger: Ledger,
+  day: Int,
+  rows: [Standing],
+  player: Text,
+  line: Fraction?,
+  reaches: Bool,
+) {
+  spec own = ledger.ticks_of(player, day)
+
+  require has_all_points(rows, ledger, day), if reaches { own > 0 }
+  require every points: Fraction {
+    if own > 0 and ledger.scale.is_exactly(points, own) {
+      reaches == (line is not some(needed) or points.is_at_least(needed))
+    }
+  }
+
+  claim reaches == rows.any(
+    now => now.player == player and (line is not some(needed) or now.points.is_at_least(needed))
+  )
+
+  if rows.first_where(row => row.player == player) is some(row) {
+    prove own > 0 and ledger.scale.is_exactly(row.points, own)
+  }
+}
+
+proof fn compare_on_one_scale(
+  on: scale.Scale,
+  a: Fraction,
+  a_ticks: Int,
+  b: Fraction,
+  b_ticks: Int,
+) {
+  require on.is_exactly(a, a_ticks), on.is_exactly(b, b_ticks)
+  claim a.is_at_least(b) == (a_ticks >= b_ticks)
+
+  scale.compare_as_ticks(on, a, a_ticks, on, b, b_ticks)
+  scaling_keeps_order(a_ticks, b_ticks, on.ties.value())
+}
