@@ -30,8 +30,9 @@ pub fn total(take worths: List<Nat>, count: Count) -> Nat {
   spec sorted = worths.map(each => each.value())
   spec bar = if count <= sorted.size { sorted[count - 1] } else { 0 }
   proof first_meet_ceiling(sorted, count, bar)
-  prove ceiling(sorted, count, bar) == ceiling(values, count, bar)
-  prove is_cut(values, count, bar)
+
+  // Sorting changed neither the ceiling nor the cut.
+  prove ceiling(sorted, count, bar) == ceiling(values, count, bar), is_cut(values, count, bar)
   proof best_meets_ceiling(values, count, bar)
   sum
 }

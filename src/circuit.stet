@@ -186,7 +186,6 @@ pub fn Circuit.payouts(self, event_name: Str) -> List<Payout> {
       invariant payouts.size == place - 1 + i
       invariant payouts.map(row => row.player)
         == (event.finish[..at].flat_map(better => better) + tie[..i]).map(name => Text(name))
-      invariant every row in payouts { @is_payout_of(event, row) }
 
       prove event.tie_of(player) == at
       payouts.push(Payout {

@@ -38,7 +38,6 @@ pub proof fn extra_results_never_lower(before: Circuit, after: Circuit, date: Da
       spec (a, b) = (before.ledger, after.ledger)
       spec (had, has) = (a.ticks_of(was.player, day), b.ticks_of(was.player, day))
       extra_results.total_is_no_lower(a, before.events, b, after.events, was.player, day)
-      prove had > 0
       prove has > 0
       if new_rows.first_where(now => now.player == was.player) is some(now) {
         scale.compare_as_ticks(b.scale, now.points, has, a.scale, was.points, had)
@@ -138,7 +137,6 @@ pub proof fn target_comes_true(
       known, done, later.ledger, later.events, planned, played, player, place,
     )
     played_out.place_is_in_the_field(played, player, place)
-    prove 1 <= place <= planned.field().size
     played_out.same_total_reaches_line(
       known, planned, day, chase, expected, later.ledger.scale, real,
     )

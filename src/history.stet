@@ -164,7 +164,6 @@ fn first_repeat(names: [Name]) -> Text? {
 
   var seen = Set<Text>()
   for at, name in names {
-    invariant names[..at].all_distinct(done => done)
     invariant every done in names[..at] { seen.has(done) }
 
     if not seen.add(name) { return name }
@@ -217,14 +216,6 @@ proof fn distinct_across_ties(finish: [Tie]) {
 
   if finish.last() is some(last) {
     spec front = finish[..finish.size - 1]
-    spec names = front.flat_map(tie => tie)
-    prove finish.flat_map(tie => tie) == names + last
-    prove every i in 0..names.size { (names + last)[i] == names[i] }
-    prove every i in 0..last.size { (names + last)[names.size + i] == last[i] }
     distinct_across_ties(front)
-    prove every player in last { not names.has(player) }
-    prove every tie in front {
-      every player in tie { names.has(player) }
-    }
   }
 }

@@ -38,6 +38,7 @@ pub fn Ledger.replay(take rules: Rules, events: [Event]) -> Ledger {
   var ledger = Ledger.new(rules, Scale.new(tie_sizes.sorted()))
   prove every event in events { ledger.scale_splits(event) }
   for at, event in events {
+    // The events so far have their final values, since nothing still to come ends before them.
     invariant ledger.is_replay_of(events[..at])
 
     spec before = ledger

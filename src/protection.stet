@@ -79,8 +79,9 @@ pub fn Protections.replay(ledger: Ledger, absences: [Absence], events: [Event]) 
 
   var protections = Protections.new(ledger, absences)
   for at, event in events {
-    invariant protections.is_replay_of(ledger, absences, events[..at])
-    invariant are_allowed(ledger, absences, events[..at])
+    // The entries so far were all allowed, and each is counted against its own absence.
+    invariant are_allowed(ledger, absences, events[..at]),
+      protections.is_replay_of(ledger, absences, events[..at])
 
     spec before = protections
     proof next_event_is_allowed(before, ledger, absences, events, at)

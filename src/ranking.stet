@@ -27,7 +27,6 @@ pub fn ranking_on(ledger: Ledger, day: Int) -> List<Ranked> {
   scores = players.map(player => Score { player, total: ledger.total(player, day) })
   with_points = scores.filter(score => not score.total.is_zero())
   proof scores_are_the_totals(ledger, day, players, scores)
-  prove with_points == scores.filter(score => score.total.value() > 0)
   spec unranked = with_points
   rows = rank(with_points)
   proof ranks_are_by_the_totals(ledger, day, unranked, rows)

@@ -76,13 +76,6 @@ pub proof fn compare_as_ticks(
     == a_ticks * b_scale.ties.value() * below
   prove b.numerator.value() * a.denominator.value() * scales
     == b_ticks * a_scale.ties.value() * below
-  prove below > 0 and scales > 0
-  scaling_keeps_order(
-    a.numerator.value() * b.denominator.value(),
-    b.numerator.value() * a.denominator.value(),
-    scales,
-  )
-  scaling_keeps_order(a_ticks * b_scale.ties.value(), b_ticks * a_scale.ties.value(), below)
 }
 
 // Returns the ticks that an award is worth when it keeps `percent` of its points.

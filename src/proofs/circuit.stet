@@ -55,8 +55,6 @@ proof fn someone_has(ledger: Ledger, day: Int, ticks: Int) {
   require totals_of(ledger, day).has(ticks)
   claim ticks > 0,
     ledger.results.entry_list().any(entry => ledger.ticks_of(entry.key, day) == ticks)
-
-  prove ledger.results.entry_list().map(entry => ledger.ticks_of(entry.key, day)).has(ticks)
 }
 
 proof fn row_reaches_line(
@@ -79,10 +77,6 @@ proof fn row_reaches_line(
   claim reaches == rows.any(
     now => now.player == player and (line is not some(needed) or now.points.is_at_least(needed))
   )
-
-  if rows.first_where(row => row.player == player) is some(row) {
-    prove own > 0 and ledger.scale.is_exactly(row.points, own)
-  }
 }
 
 proof fn compare_on_one_scale(
@@ -94,7 +88,4 @@ proof fn compare_on_one_scale(
 ) {
   require on.is_exactly(a, a_ticks), on.is_exactly(b, b_ticks)
   claim a.is_at_least(b) == (a_ticks >= b_ticks)
-
-  scale.compare_as_ticks(on, a, a_ticks, on, b, b_ticks)
-  scaling_keeps_order(a_ticks, b_ticks, on.ties.value())
 }

@@ -42,8 +42,9 @@ pub proof fn total_is_no_lower(
     if b_events.find_where(now => now.keeps_results_of(was)) is some(found) {
       spec now = b_events[found]
       spec eve = was.first_day.day_number() - 1
-      prove -1_000_000 < eve < day
-      prove keeps_results(a_events, b_events, eve)
+
+      // The eve is an earlier day, so the induction covers it.
+      prove eve < day, keeps_results(a_events, b_events, eve)
       prove every rival in was.field() {
         a.strength_of(rival, eve) <= b.strength_of(rival, eve)
       } by {
@@ -85,7 +86,7 @@ pub proof fn value_is_the_same(
     total_is_no_lower(a, a_events, b, b_events, player, eve)
     strength_is_no_lower(a, b, player, eve)
     total_is_no_lower(b, b_events, a, a_events, player, eve)
-    strength_is_no_lower(b, a, player, eve)
+    strength_is_no_lower(b, a, player, eve)  // Neither is lower, so they're equal.
   }
 }
 
@@ -116,9 +117,6 @@ proof fn strength_is_no_lower(a: Ledger, b: Ledger, player: Str, day: Int) {
 proof fn stays_above(bar: Int, a: Int, a_ties: Int, b: Int, b_ties: Int) {
   require a_ties > 0, b_ties > 0, a * b_ties <= b * a_ties, a >= bar * a_ties
   claim b >= bar * b_ties
-
-  mul_monotonic(bar * a_ties, a, b_ties)
-  scaling_keeps_order(b, bar * b_ties, a_ties)
 }
 
 proof fn value_is_no_lower(a: Ledger, was: Event, b: Ledger, now: Event) {
@@ -130,10 +128,8 @@ proof fn value_is_no_lower(a: Ledger, was: Event, b: Ledger, now: Event) {
   claim a.value_of(was) <= b.value_of(now)
 
   spec extra = now.finish[was.finish.size..]
-  prove now.finish == was.finish + extra
   prove now.field() == was.field() + extra.flat_map(tie => tie)
   sum_le(was.field(), player => a.strength_of(player, eve), player => b.strength_of(player, eve))
-  prove extra.flat_map(tie => tie).sum(player => b.strength_of(player, eve)) >= 0
 }
 
 // What a player's result at an event is worth at the end of `day`, or 0 if there's none by then.
@@ -195,15 +191,6 @@ proof fn share_is_no_lower(
   require a_ties > 0, a_ties % tied == 0, b_ties > 0, b_ties % tied == 0
   claim units * a_value * (a_ties / tied) * kept * b_ties
     <= units * b_value * (b_ties / tied) * kept * a_ties
-
-  spec a_part = a_ties / tied
-  spec b_part = b_ties / tied
-  prove a_ties == a_part * tied and b_ties == b_part * tied
-  prove a_part * b_ties == b_part * a_ties
-  mul_nonnegative(units, kept)
-  mul_nonnegative(a_part, b_ties)
-  mul_nonnegative(units * kept, a_part * b_ties)
-  mul_monotonic(a_value, b_value, units * kept * (a_part * b_ties))
 }
 
 // A total is the best of what each event is worth, since an event that's worth 0 changes nothing.
@@ -256,7 +243,6 @@ pub proof fn best_is_no_lower(
 
   if count > 0 and had.last() is some(last) {
     spec front = had[..had.size - 1]
-    prove had.map(each => each.worth) == front.map(each => each.worth) + [last.worth]
     if last.worth <= 0 {
       best_is_no_lower(front, times, has, their_times, count)
       fewer_is_no_better(front.map(each => each.worth), count)
@@ -265,21 +251,10 @@ pub proof fn best_is_no_lower(
     ) is some(at) {
       spec rest = has[..at] + has[at + 1..]
       spec worths = has.map(each => each.worth)
-      prove every was in front {
-        if was.worth > 0 { is_matched(was, times, rest, their_times) }
-      } by {
-        if has.find_where(
-          now => now.name == was.name and was.worth * times <= now.worth * their_times
-        ) is some(own) {
-          prove own != at
-          prove identical(rest[if own < at { own } else { own - 1 }], has[own])
-        }
-      }
 
       best_is_no_lower(front, times, rest, their_times, count)
       best_is_no_lower(front, times, rest, their_times, count - 1)
       prove rest.map(each => each.worth) == worths[..at] + worths[at + 1..]
-      prove worths == worths[..at] + [worths[at]] + worths[at + 1..]
       left_out_or_chosen(worths[..at], worths[at], worths[at + 1..], count)
       mul_monotonic(
         best_sum(rest.map(each => each.worth), count),

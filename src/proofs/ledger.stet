@@ -54,9 +54,4 @@ pub proof fn named_win_is_due(
   claim ledger.due(event, player) == [win]
 
   prove events.any(each => ledger.due(each, player).has(win))
-
-  if events.first_where(each => ledger.due(each, player).has(win)) is some(owing) {
-    prove owing.name == event.name
-    prove identical(owing, event)
-  }
 }

@@ -47,13 +47,7 @@ pub proof fn as_of_has_the_totals(whole: Ledger, known: Ledger, day: Int) {
   spec (ours, theirs) = (known.results.entry_list(), whole.results.entry_list())
   prove every at in 0..ours.size {
     known.ticks_of(ours[at].key, day) == whole.ticks_of(theirs[at].key, day)
-  } by {
-    prove ours.map(entry => entry.key)[at] == theirs.map(entry => entry.key)[at]
-    earlier_day_decides(whole.wins(ours[at].key), day, day)
   }
-
-  prove ours.map(entry => known.ticks_of(entry.key, day))
-    == theirs.map(entry => whole.ticks_of(entry.key, day))
 }
 
 proof fn earlier_day_decides(wins: [Win], eve: Int, day: Int) {
@@ -69,8 +63,6 @@ proof fn finished_events_have_the_wins(ledger: Ledger, events: [Event], player: 
   if events.last() is some(last) {
     spec front = events[..events.size - 1]
     finished_events_have_the_wins(ledger, front, player, day)
-    prove events == front + [last]
-    prove finished_events(events, day) == finished_events(front, day) + finished_events([last], day)
     prove ledger.due(last, player).filter(each => each.ended <= day)
       == finished_events([last], day).flat_map(event => ledger.due(event, player))
   }
@@ -191,10 +183,7 @@ pub proof fn place_is_in_the_field(played: Event, player: Str, place: Int) {
   require played.has_alone_in(place, player)
   claim 1 <= place <= played.field().size
 
-  if played.tie_of(player) is some(at) {
-    prove played.finish == played.finish[..at] + [played.finish[at]] + played.finish[at + 1..]
-    ties_add_up(played.finish)
-  }
+  if played.tie_of(player) is some(at) { ties_add_up(played.finish) }
 }
 
 proof fn ties_add_up(finish: [Tie]) {

@@ -39,7 +39,6 @@ proof fn next_event_is_allowed(
     } by {
       spec own = absences_of(absences, player)
       if latest_of(own, events[next].first_day) is some(at) {
-        prove events == events[..next] + [events[next]] + events[next + 1..]
         prove events[next].protects(player)
         prove entries_on(events, player, own, at).size
           > entries_on(events[..next], player, own, at).size
@@ -79,19 +78,7 @@ pub proof fn entries_are_limited(
 
   claim events.count(event => event.protects(player)) <= limit * own.size
 
-  prove every at in 0..own.size { entries_on(events, player, own, at).size <= limit } by {
-    if events.first_where(event => event.protects(player) and latest_of(own, event.first_day) == at)
-        is some(event) {
-      prove event.protects(player)
-    }
-  }
-
   first_absences_are_limited(events, player, own, limit, own.size)
-  count_same(
-    events,
-    event => event.protects(player),
-    event => uses_one_of_first(event, player, own, own.size),
-  )
 }
 
 spec fn uses_one_of_first(event: Event, player: Str, own: [Absence], count: Int) -> Bool {

@@ -29,11 +29,6 @@ proof fn scores_are_the_totals(ledger: Ledger, day: Int, players: [Text], scores
   prove totals == players.map(player => ledger.ticks_of(player, day))
   prove keys.map(player => ledger.ticks_of(player, day))
     == entries.map(entry => ledger.ticks_of(entry.key, day))
-  permutation_filter(
-    totals,
-    entries.map(entry => ledger.ticks_of(entry.key, day)),
-    ticks => ticks > 0,
-  )
   prove kept.map(score => score.total.value()) == totals.filter(ticks => ticks > 0)
   prove players.all_distinct(player => player)
   prove scores.all_distinct(score => score.player)
@@ -43,8 +38,6 @@ proof fn scores_are_the_totals(ledger: Ledger, day: Int, players: [Text], scores
   } by {
     prove ledger.results.has(player)
     prove keys.has(player)
-    prove players.has(player)
-    if players.find(player) is some(at) { prove kept.has(scores[at]) }
   }
 }
 
@@ -69,24 +62,16 @@ proof fn ranks_are_by_the_totals(ledger: Ledger, day: Int, scores: [Score], rows
   claim is_permutation(rows.map(row => row.total.value()), totals_of(ledger, day))
 
   spec totals = scores.map(score => score.total.value())
-  prove every at in 0..rows.size { scores.has(ranked[at]) }
   prove every row in rows { row.total.value() == ledger.ticks_of(row.player, day) > 0 }
   prove every row in rows { rank_of(ledger, row.player, day) == row.rank } by {
     spec own = ledger.ticks_of(row.player, day)
     prove scores.count(other => other.total.value() > row.total.value())
       == totals.count(other => other > own)
-    prove totals.count(other => other > own) == totals_of(ledger, day).count(other => other > own)
-  }
-
-  prove every score in scores { rows.any(row => row.player == score.player) } by {
-    prove ranked.has(score)
   }
 
   permutation_distinct(ranked, scores, score => score.player)
-  prove every at, row in rows { ranked[at].player == row.player }
   permutation_map(ranked, scores, score => score.total.value())
   prove ranked.map(score => score.total.value()) == rows.map(row => row.total.value())
-  permutation_transitive(rows.map(row => row.total.value()), totals, totals_of(ledger, day))
 }
 
 pub proof fn more_points_rank_no_lower(ledger: Ledger, day: Int) {

@@ -11,9 +11,7 @@ proof fn last_invited_is_the_line(known: Ledger, today: Int, rows: [Ranked]) {
   if invitations <= rows.size {
     spec line = totals[invitations - 1]
     prove totals[invitations - 1..].count(other => other > line) == 0
-    prove totals.count(other => other > line) < invitations
     prove totals[..invitations].count(other => other >= line) == invitations
-    prove totals.count(other => other >= line) >= invitations
   }
 }
 
