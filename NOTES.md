@@ -37,6 +37,9 @@
 - `fading` leaves out a player whose total won't fall, as when only an uncounted result fades.
 - A player on a protected rank enters on the better of that and their own, and spends an entry
   either way. So does one who's listed for an event that hasn't been played.
+- An entry list goes by the ranks on its event's eve, and a protected entry is dated by the event's
+  first day. A protected rank can put a player ahead of one with more points there, but it takes
+  nobody's rank or invitation away.
 - "Entries left" on a date counts the events that had begun by then, and not later bookings.
 - A new absence ends the protected rank from the one before, and unused entries are lost.
 - Results keep fading during an absence.

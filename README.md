@@ -66,23 +66,46 @@ pub fn invited(file: [u8], date: Date) -> List<Text> {
 
 ## What's proved, and what's only tested
 
-Proved, for every input:
+These are proved for every history that the library accepts, of the records that its calls return.
+The claims are in [src/circuit.stet](src/circuit.stet), and those that span several calls or two
+histories are in [src/guarantees.stet](src/guarantees.stet).
 
-- An event's value is the base plus its players' bands, and no recorded result affects it unless
-  that result's event ended before this one began.
-- A tie's share, times the number tied, is exactly the points for its places at the event's value.
-  That the share's division leaves no remainder is checked on every call, and so is each reduction
-  of a fraction to lowest terms.
-- A total is the best that the allowed number of finished, faded results can add up to. One more
-  result, with the player's others unchanged, never lowers it.
-- A rank is one more than the number of higher totals, so equal totals share one.
-- One absence's protected rank is accepted exactly when the player had a rank, is back, is in time
-  and has an entry left. Finding that absence, and the rank it protects, is only tested.
-- Given a player's results, each place's points and the line, the places that are said to reach the
-  line are exactly those that do. Working out those three is only tested.
+- **The replay.** Each player has one result for each event that they finished, and no others. A
+  total is the best that the allowed number of finished, faded results can add up to.
+- **Values.** An event's value is the base plus its players' bands on its eve. It's the same in any
+  two histories with the same rules and the same events that had ended before it began.
+- **Ties.** A payout, times the number tied, is exactly the points for the tie's places at the
+  event's value. No share's division leaves a remainder.
+- **Extra results.** Nobody's points in the standings are lower on any date if events are added, or
+  players are added below all those who finished one. That holds through the values of later events.
+  The claim compares finishes as they're written, so it takes each tie's names in the same order.
+- **Ranks and invitations.** The standings have everyone with points, once and best first. A rank is
+  one more than the number of higher totals, and it's invited exactly if it's within `invitations`.
+  Nobody is ranked below, or left uninvited in favor of, a player who has no more points.
+- **Protected ranks.** A history's protected entries are accepted exactly if each, by its event's
+  first day, comes in time after the player's latest absence, which had a rank to protect and isn't
+  used too often. That rank is the player's on the day before the absence began. Those that are
+  shown for a date are just the ones in force, with the right entries and days left.
+- **Entry lists.** One has each of the event's players, by their rank on its eve or their protected
+  rank if they use it and it's better. That rank alone decides the invitation, so only a player on a
+  protected rank can come ahead of one with more points, and they cost nobody an invitation.
+- **Targets.** The line is the lowest invited total in today's standings, or there's none if fewer
+  players than `invitations` have points. If the event is then played by its listed players, with no
+  other new results, a player who finishes untied reaches that line exactly if their target said so.
 
-Only tested, on generated seasons and mostly against a slow model: the replay that joins these
-parts and hands out each tie's shares; that an extra last place lowers nobody's total, even through
-the values of later events; invitations; the points to defend; and targets, by playing the event
-out. Examples test the checks on the file, divisions, entry lists and all that's printed. A script
-runs each report on 2,400 events of 61 players, in under a second each.
+The proofs stop here:
+
+- They're about calls that return. None says that a call can't panic.
+- That reducing a fraction to lowest terms keeps its value is checked on every call. That the terms
+  are then the lowest is only tested.
+- Reading the file, and refusing one that contradicts itself or has senseless rules, are tested by
+  examples. Of an accepted one, it's proved that no two events share a name and that nobody is twice
+  in a finish. That a sound file is accepted, and an event found by its name, is only tested.
+- Divisions, the points to defend, and the order of protected ranks and of entrants on one rank are
+  only tested, against a slow model.
+- The order of targets, the command line, rounding and all that's printed are tested by examples.
+
+The model is compared with each call's answers on generated seasons of up to five players and seven
+events. They vary the tables, base, bands, fading steps, divisions and limits, and have ties, events
+of several days, unplayed events, absences and protected entries. A script runs each report on 2,400
+events of 61 players, which takes under a second each.
