@@ -1,9 +1,9 @@
-import ./samples { day, played, sample_rules, upcoming }
+import ./samples { day, played, sample_history, upcoming }
 
 fn ledger_of(events: [Event]) -> Ledger {
-  var ledger = Ledger.new(sample_rules(), Scale.new([2, 3]))
-  for event in events { ledger.record(event) }
-  ledger
+  history = sample_history(events.sorted_by(event => event.first_day))
+  history.check()
+  Ledger.replay(history.rules, history.events)
 }
 
 fn Ledger.shown(self, player: Str, on: Int) -> Text {
