@@ -43,6 +43,12 @@ test "events that would count someone twice, or as two people, are refused" {
   expect verdict([cup], [away("Bo ", 7, 8)]) == `"Bo" is also spelled "Bo "`
 }
 
+test "a name that's pasted with a no-break space doesn't make a second player" {
+  cup = Event { ..played("Cup", 5, "Bo"), finish: [["Ann Lee"], ["Bo"]] }
+  bowl = Event { ..played("Bowl", 5, "Bo"), finish: [["Bo"], ["Ann\u{a0}Lee"]] }
+  expect sample_history([cup, bowl]).check() fails Problem.two_spellings("Ann Lee", "Ann\u{a0}Lee")
+}
+
 test "an event can only name a known table, and protect its own players" {
   cup = played("Cup", 5, "Ann Bo")
   expect verdict([Event { ..cup, table: "major" }]) == "Cup: there's no table named major"
