@@ -1,0 +1,101 @@
+// However a name is typed or pasted, it's never taken for a second player or a second event.
+import unicode
+import ./circuit { Circuit, UnknownEvent }
+import ./history { Event, Problem }
+import ./rules { Name }
+import ./samples { away, played, sample_history, upcoming }
+
+// A reader can tell any two of these apart.
+table Reading | words: Str {
+  plain       | "Zoe van Lee"
+  accented    | "Zo\u{e9} van Lee"
+  joined      | "Zoe vanLee"
+}
+
+table Blank   | char: Char {
+  space       | ' '
+  no_break    | '\u{a0}'
+  tab         | '\t'
+  line_break  | '\n'
+  narrow      | '\u{202f}'
+  ideographic | '\u{3000}'
+}
+
+// What comes along unseen from web pages, spreadsheets and phones' contacts.
+table Mark         | char: Char {
+  zero_width_space | '\u{200b}'
+  byte_order       | '\u{feff}'
+  soft_hyphen      | '\u{ad}'
+  left_to_right    | '\u{200e}'
+  embedding        | '\u{202a}'
+  isolate_end      | '\u{2069}'
+  joiner           | '\u{200d}'
+  variation        | '\u{fe0f}'
+}
+
+// `gap` is what stands between the words, if it isn't one space.
+data Typed {
+  reading: Reading,
+  is_upper: Bool,
+  has_separate_accents: Bool,
+  before: List<Blank>,
+  gap: List<Blank>,
+  after: List<Blank>,
+  marks: List<(u8, Mark)>,
+}
+
+fn text_of(blanks: [Blank]) -> Text { blanks.map(blank => "{blank.char}").join("") }
+
+fn with_marks(text: Str, marks: [(u8, Mark)]) -> Text {
+  var chars = text.char_list()
+  for (at, mark) in marks { chars.insert(Int(at) % (chars.size + 1), mark.char) }
+  chars.map(char => "{char}").join("")
+}
+
+fn Typed.name(self) -> Name {
+  var text = Text(@reading.words)
+  if @is_upper { text = unicode.upper(text) }
+  if @has_separate_accents { text = unicode.nfd(text) }
+  if not @gap.is_empty() { text = text.replace(" ", text_of(@gap)) }
+  with_marks(text_of(@before) + text + text_of(@after), @marks)
+}
+
+fn won_by(player: Name, event_name: Name) -> Event {
+  Event { ..played(event_name, 5, "Bo"), finish: [[player]] }
+}
+
+test "a player's name has one spelling, wherever it's used" (a: Typed, b: Typed) {
+  cup = won_by(a.name(), "Cup")
+  history = each(
+    sample_history([cup, won_by(b.name(), "Bowl")]),
+    sample_history([cup, Event { ..upcoming("Bowl", 9, "Bo"), entrants: [b.name()] }]),
+    sample_history([cup], [away(b.name(), 7, 8)]),
+  )
+  if a.reading == b.reading and a.name() != b.name() {
+    expect Circuit.replay(history) fails Problem.two_spellings(_, _)
+  } else {
+    expect Circuit.replay(history) succeeds
+  }
+}
+
+test "two events are refused just if their names read alike" (a: Typed, b: Typed) {
+  history = sample_history([won_by("Bo", a.name()), won_by("Bo", b.name())])
+  if a.reading == b.reading {
+    expect Circuit.replay(history) fails Problem.repeated_event(_)
+  } else {
+    expect Circuit.replay(history) succeeds
+  }
+}
+
+test "an event is found by just the names that read like its own" (own: Typed, asked: Typed) {
+  circuit = Circuit.replay(sample_history([won_by("Bo", own.name())]))
+  if own.reading == asked.reading {
+    expect circuit.event(asked.name()).name == own.name()
+  } else {
+    expect circuit.event(asked.name()) fails UnknownEvent { .. }
+  }
+}
+
+test "a name with nothing to see is blank" (blanks: List<Blank>, marks: List<(u8, Mark)>) {
+  expect Name.of(with_marks(text_of(blanks), marks)) is none
+}
