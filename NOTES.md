@@ -45,7 +45,9 @@
 - Results keep fading during an absence.
 - An entry list says who's invited, but an uninvited player's result isn't refused.
 - The whole file is refused if it has an unknown field, two events of one name, a player twice in
-  an event, names that differ only in case or outer spaces, a player entered during an absence, two
-  absences of a player with no day between them, or a protected entry that the rules don't allow.
+  an event, two spellings of a player's name, a player entered during an absence, two absences of a
+  player with no day between them, or a protected entry that the rules don't allow.
 - So are rules in which a worse place pays more, a fading step keeps no less than the one before,
   or a higher band adds less.
+- Two names are the same if they differ only in case, in how an accent was typed, in invisible marks,
+  or in the kind or amount of space around their words. A name with nothing to see is refused.

@@ -3,16 +3,16 @@ part guarantees, proofs/circuit
 
 import big { Nat }
 import time { Date }
-import unicode
 import ./fading { Defense }
 import ./fraction { Fraction }
 import ./history { Absence, Event, History, keeps_results }
 import ./ledger { Ledger, named_win_is_due, win_of }
+import ./names { Name, name_key }
 import ./proofs/extra_results
 import ./proofs/played_out
 import ./protection { Protections, absences_of, are_allowed, entries_on, kept_rank, latest_of }
 import ./ranking { more_points_rank_no_lower, rank_of, ranking_on, ranks_on, totals_of }
-import ./rules { Name, Percent, Rank }
+import ./rules { Percent, Rank }
 import ./scale
 import ./target { Chase }
 
@@ -147,11 +147,11 @@ pub UnknownEvent is Shown {
 
 pub fn Circuit.event(self, name: Str) -> read Event {
   claim if succeeds {
-    @events.has(result) and unicode.name_key(result.name) == unicode.name_key(name)
+    @events.has(result) and name_key(result.name) == name_key(name)
   }
 
-  key = unicode.name_key(name)
-  @events.first_where(event => unicode.name_key(event.name) == key) else fail UnknownEvent { name }
+  key = name_key(name)
+  @events.first_where(event => name_key(event.name) == key) else fail UnknownEvent { name }
 }
 
 // `adds` is the player's part in the event's value, and `points` is what they won, before fading.

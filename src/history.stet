@@ -1,8 +1,8 @@
 // What the organizer supplies: the rules, the events and the approved absences.
 import json { Json }
 import time { Date }
-import unicode
-import ./rules { Name, Rules }
+import ./names { Name, name_key }
+import ./rules { Rules }
 
 // The events and absences can be in any order.
 pub data History { rules: Rules, events: List<Event>, absences: List<Absence> = [] }
@@ -133,12 +133,12 @@ pub fn History.check(self) {
   var event_names = Set<Text>()
   for at, event in @events {
     invariant @events[..at].all_distinct(done => done.name)
-    invariant every done in @events[..at] { event_names.has(unicode.name_key(done.name)) }
+    invariant every done in @events[..at] { event_names.has(name_key(done.name)) }
     invariant every done in @events[..at] {
       done.lists_players_once() and @rules.tables.has(done.table)
     }
 
-    if not event_names.add(unicode.name_key(event.name)) { fail Problem.repeated_event(event.name) }
+    if not event_names.add(name_key(event.name)) { fail Problem.repeated_event(event.name) }
     if not @rules.tables.has(event.table) { fail Problem.unknown_table(event.name, event.table) }
     event.check_players()
   }
@@ -172,11 +172,11 @@ fn first_repeat(names: [Name]) -> Text? {
   none
 }
 
-// A name that differs only in case or in stray spaces would split one player's points in two.
+// Two spellings that read alike would split one player's points in two.
 fn History.check_spellings(self) {
   var spellings = Map<Text, Text>()
   for name in @events.flat_map(event => event.players()) + @absences.map(each => each.player) {
-    first = spellings.get_or_insert(unicode.name_key(name), name)
+    first = spellings.get_or_insert(name_key(name), name)
     if first != name { fail Problem.two_spellings(first, name) }
   }
 }

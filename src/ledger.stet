@@ -6,7 +6,7 @@ import big { Nat }
 import time { DayNumber }
 import ./best
 import ./history { Event }
-import ./rules { Count, Name, Percent, Rules }
+import ./rules { Count, Percent, Rules }
 import ./scale { Award, Scale, nat }
 
 pub data Result { event: Text, ended: DayNumber, award: Award }

@@ -1,8 +1,6 @@
 // However a name is typed or pasted, it's never taken for a second player or a second event.
-import unicode
 import ./circuit { Circuit, UnknownEvent }
 import ./history { Event, Problem }
-import ./rules { Name }
 import ./samples { away, played, sample_history, upcoming }
 
 // A reader can tell any two of these apart.

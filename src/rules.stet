@@ -1,9 +1,8 @@
 // The organizer's rules. Each type only allows rules that make sense, such as a table that never
 // pays a worse place more, and the other modules rely on that.
 import json { Json }
-import unicode
+import ./names { Name }
 
-pub type Name = Text where not unicode.trim(it).is_empty(), "can't be blank"
 pub type Count = Int where it >= 1
 pub type Rank = Int where it >= 1
 pub type Days = Int where it >= 1

@@ -2,7 +2,8 @@
 import json
 import time { Date }
 import ./history { Absence, Event, History, Tie }
-import ./rules { Name, Rules }
+import ./names { Name }
+import ./rules { Rules }
 
 pub const rules_json = """
   \{

@@ -1,9 +1,8 @@
 // Seasons for tests to generate. Each is a sketch in a few small numbers, which becomes a History.
 import ./history { Absence, Event, History, Tie }
 import ./model
-import ./rules {
-  Band, Division, FadePercent, FadeStep, FieldRules, Name, Points, ProtectionRules, Rules,
-}
+import ./names { Name }
+import ./rules { Band, Division, FadePercent, FadeStep, FieldRules, Points, ProtectionRules, Rules }
 import ./samples { away, day, day_of, sample_rules }
 
 // With few players and days, events often overlap, share players and fall on a fading step.

@@ -1,0 +1,19 @@
+// When two names are the same. Names are often pasted, so only what a reader can see counts.
+import unicode
+
+pub type Name = Text where it.chars.any(is_visible), "can't be blank"
+
+fn is_visible(char: Char) -> Bool {
+  not char.is_space() and not unicode.is_default_ignorable(char)
+}
+
+// Two names have one key if they differ only in case, in how an accent was typed, in invisible
+// marks, or in the kind or amount of space around their words.
+pub fn name_key(name: Str) -> Text {
+  var unmarked = ""
+  for char in name.chars {
+    if not unicode.is_default_ignorable(char) { unmarked.push_char(char) }
+  }
+
+  unicode.name_key(unicode.words(unmarked).join(" "))
+}
