@@ -1,7 +1,7 @@
 // What the organizer supplies: the rules, the events and the approved absences.
 import json { Json }
 import time { Date }
-import ./names { Name, name_key }
+import ./names { Name, name_key, spelled_out }
 import ./rules { Rules }
 
 // The events and absences can be in any order.
@@ -43,11 +43,13 @@ pub type Problem =
 pub Problem is Shown {
   fn text(self) -> Text {
     match self {
-      :repeated_event(event) => "two events are named {event}"
+      :repeated_event(event) => "two events are named {spelled_out(event)}"
       :unknown_table(event, table) => "{event}: there's no table named {table}"
       :repeated_player(event, player) => "{event}: {player} is listed twice"
-      :two_spellings(first, second) => "\"{first}\" is also spelled \"{second}\""
-      :protected_but_not_entered(event, player) => "{event}: {player} is protected but not entered"
+      :two_spellings(first, second) =>
+        "\"{spelled_out(first)}\" is also spelled \"{spelled_out(second)}\""
+      :protected_but_not_entered(event, player) =>
+        "{event}: {spelled_out(player)} is protected but not entered"
       :entered_while_absent(event, player) => "{event}: {player} is on an approved absence"
       :absences_meet(player) => "two absences of {player} overlap or touch, so list them as one"
     }

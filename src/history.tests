@@ -49,6 +49,15 @@ test "a name that's pasted with a no-break space doesn't make a second player" {
   expect sample_history([cup, bowl]).check() fails Problem.two_spellings("Ann Lee", "Ann\u{a0}Lee")
 }
 
+test "a refusal shows the characters in a name that can't be seen" {
+  cup = played("Cup", 5, "Ann Bo")
+  expect verdict([cup], [away("Bo\u{a0}", 7, 8)]) == `"Bo" is also spelled "Bo<U+00A0>"`
+  expect verdict([played("Bowl", 0, "\u{feff}Bo"), cup]) == `"<U+FEFF>Bo" is also spelled "Bo"`
+  expect verdict([cup, played("Cup\u{200b}", 9, "Bo")]) == "two events are named Cup<U+200B>"
+  expect verdict([Event { ..cup, protected: ["Bo\u{200e}"] }])
+    == "Cup: Bo<U+200E> is protected but not entered"
+}
+
 test "an event can only name a known table, and protect its own players" {
   cup = played("Cup", 5, "Ann Bo")
   expect verdict([Event { ..cup, table: "major" }]) == "Cup: there's no table named major"

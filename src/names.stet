@@ -17,3 +17,17 @@ pub fn name_key(name: Str) -> Text {
 
   unicode.name_key(unicode.words(unmarked).join(" "))
 }
+
+// Returns a name with its invisible marks and odd spaces written out, as in "Ann<U+00A0>Lee", so
+// that the organizer can find them.
+pub fn spelled_out(name: Str) -> Text {
+  name.chars
+    .map(char => {
+      if char == ' ' or is_visible(char) {
+        "{char}"
+      } else {
+        "<U+{Int(char).hex(4).upper_ascii()}>"
+      }
+    })
+    .join("")
+}
