@@ -4,10 +4,8 @@ import io
 import system
 import time { Date }
 import zone
-import ./circuit { Circuit }
-import ./history { History }
+import pinball { Circuit, Days, History }
 import ./report
-import ./rules { Days }
 
 // Ranks the players of a pinball circuit, from a JSON file of its rules, events and absences.
 data Options {

@@ -3,9 +3,7 @@ import big { Nat }
 import printf
 import time { Date }
 import unicode { format_table }
-import ./circuit { Circuit }
-import ./fraction { Fraction }
-import ./history { Event }
+import pinball { Circuit, Event, Fraction }
 
 // How points are printed: to two decimal places, or as exact fractions.
 pub type Style = rounded | exact
