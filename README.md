@@ -49,14 +49,15 @@ lists those who enter on the rank that they had the day before their absence beg
 
 ## The library
 
-[src/circuit.stet](src/circuit.stet) has all the calls: `replay`, and then `standings`,
-`protected_ranks`, `value`, `payouts`, `entries`, `defenses` and `chase`. They return records with
-exact fractions, and touch no files or clocks. src/report.stet turns them into the tables above.
+Add it to a Stet project with `stet add THIS_FOLDER club/pinball`, under any scope in place of
+`club`. [pinball.stet](pinball.stet) lists its types, and [src/circuit.stet](src/circuit.stet) has
+the calls: `replay`, and then `standings`, `protected_ranks`, `value`, `payouts`, `entries`,
+`defenses` and `chase`. They return records with exact fractions, and touch no files or clocks.
+src/report.stet turns them into the tables above.
 
 ```stet
 import time { Date }
-import ./circuit { Circuit }
-import ./history { History }
+import club/pinball { Circuit, History }
 
 pub fn invited(file: [u8], date: Date) -> List<Text> {
   circuit = Circuit.replay(History.from_json(file))

@@ -5,16 +5,18 @@ import big { Nat }
 import time { Date }
 import ./fading { Defense }
 import ./fraction { Fraction }
-import ./history { Absence, Event, History, keeps_results }
+import ./history { Absence, Event, History, Problem, keeps_results }
 import ./ledger { Ledger, named_win_is_due, win_of }
 import ./names { Name, name_key }
 import ./proofs/extra_results
 import ./proofs/played_out
-import ./protection { Protections, absences_of, are_allowed, entries_on, kept_rank, latest_of }
+import ./protection {
+  Protections, Refused, absences_of, are_allowed, entries_on, kept_rank, latest_of,
+}
 import ./ranking { more_points_rank_no_lower, rank_of, ranking_on, ranks_on, totals_of }
 import ./rules { Percent, Rank }
 import ./scale
-import ./target { Chase }
+import ./target { Chase, EventIsOver }
 
 pub type Circuit {
   pub readonly events: List<Event>,    // in order of their first days, and then of their names
@@ -32,7 +34,7 @@ pub type Circuit {
   }
 
 // Fails if the history contradicts itself, or uses a protected rank that the rules don't allow.
-pub fn Circuit.replay(take history: History) -> Circuit {
+pub fn Circuit.replay(take history: History) -> Circuit fails Problem | Refused {
   claim if succeeds {
     identical(result.ledger.rules, old history.rules)
       and is_permutation(result.events, old history.events)
@@ -145,7 +147,7 @@ pub UnknownEvent is Shown {
   fn text(self) -> Text { "there's no event named {@name}" }
 }
 
-pub fn Circuit.event(self, name: Str) -> read Event {
+pub fn Circuit.event(self, name: Str) -> read Event fails UnknownEvent {
   claim if succeeds {
     @events.has(result) and name_key(result.name) == name_key(name)
   }
@@ -159,14 +161,14 @@ pub data Payout { place: Rank, is_tied: Bool, player: Text, adds: Percent, point
 
 // Returns the percentage of its table that an event pays. If it's still to be played, that assumes
 // that its entrants all come, and have no more results before then.
-pub fn Circuit.value(self, event_name: Str) -> Nat {
+pub fn Circuit.value(self, event_name: Str) -> Nat fails UnknownEvent {
   claim if succeeds { result.value() == @ledger.value_of(@event(event_name)) }
 
   @ledger.event_value(@event(event_name))
 }
 
 // Returns what each player won at an event, from first place to last.
-pub fn Circuit.payouts(self, event_name: Str) -> List<Payout> {
+pub fn Circuit.payouts(self, event_name: Str) -> List<Payout> fails UnknownEvent {
   claim if succeeds {
     event = @event(event_name)
     result.map(row => row.player) == event.finish.flat_map(tie => tie).map(name => Text(name))
@@ -246,7 +248,7 @@ pub data Entry { player: Text, rank: Rank?, is_protected: Bool, division: Text?,
 
 // Returns an event's players by their ranks on its eve, best first. One who uses a protected rank
 // gets the better of that and their own, and comes after anyone who holds the same rank outright.
-pub fn Circuit.entries(self, event_name: Str) -> List<Entry> {
+pub fn Circuit.entries(self, event_name: Str) -> List<Entry> fails UnknownEvent {
   claim if succeeds {
     event = @event(event_name)
     is_permutation(result.map(row => row.player), event.field().map(player => Text(player)))
@@ -336,7 +338,7 @@ pub fn Circuit.defenses(self, today: Date, last_day: Date) -> List<Defense> {
 }
 
 // Returns the finish that each of an event's players needs, to reach `today`'s invitation line.
-pub fn Circuit.chase(self, event_name: Str, today: Date) -> Chase {
+pub fn Circuit.chase(self, event_name: Str, today: Date) -> Chase fails UnknownEvent | EventIsOver {
   spec day = today.day_number()
   claim if succeeds {
     target.is_chase(result, @ledger.as_of(day), @event(event_name), day)

@@ -57,7 +57,9 @@ pub Problem is Shown {
 }
 
 // Fails on a name that it doesn't know, so that a misspelled rule isn't silently left out.
-pub fn History.from_json(source: [u8]) -> History { json.decode_strict<History>(source) }
+pub fn History.from_json(source: [u8]) -> History fails json.Error {
+  json.decode_strict<History>(source)
+}
 
 pub fn Event.is_played(self) -> Bool { not @finish.is_empty() }
 
@@ -124,7 +126,7 @@ pub spec fn Event.has_alone_in(self, place: Int, player: Str) -> Bool {
 }
 
 // Fails with the first Problem that it finds.
-pub fn History.check(self) {
+pub fn History.check(self) fails Problem {
   claim if succeeds { @events.all_distinct(event => event.name) }
   claim if succeeds {
     every event in @events {

@@ -1,10 +1,10 @@
 // pinrank, the command that drives the library. It replays one file, and prints one report.
 import cli
 import io
+import pinball { Circuit, Days, History }
 import system
 import time { Date }
 import zone
-import pinball { Circuit, Days, History }
 import ./report
 
 // Ranks the players of a pinball circuit, from a JSON file of its rules, events and absences.

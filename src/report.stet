@@ -1,9 +1,9 @@
 // The library's answers as plain-text tables.
 import big { Nat }
+import pinball { Circuit, Event, Fraction }
 import printf
 import time { Date }
 import unicode { format_table }
-import pinball { Circuit, Event, Fraction }
 
 // How points are printed: to two decimal places, or as exact fractions.
 pub type Style = rounded | exact
