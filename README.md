@@ -24,6 +24,9 @@ The last one prints the finish that each entrant needs:
     Gus          59.48      235.28  top 2
     Ivo           0.00      184.00  win
 
+That's an untied finish, with all of the entrants there. It reaches today's line, which may have
+moved by then.
+
 `--on` is today unless you give it, and `--days` is 90. Points are only rounded when they're
 printed, and `--exact` prints them as fractions. The exit code is 1 for a mistake in the file or an
 event that's unknown or over, 2 for a bad command line or a file that can't be read, and 3 if the
@@ -67,46 +70,50 @@ pub fn invited(file: [u8], date: Date) -> List<Text> {
 
 ## What's proved, and what's only tested
 
-These are proved for every history that the library accepts, of the records that its calls return.
-The claims are in [src/circuit.stet](src/circuit.stet), and those that span several calls or two
-histories are in [src/guarantees.stet](src/guarantees.stet).
+These are proved of the library's answers, for every history that it accepts. The claims are in
+[src/circuit.stet](src/circuit.stet) and [src/guarantees.stet](src/guarantees.stet).
 
-- **The replay.** Each player has one result for each event that they finished, and no others. A
-  total is the best that the allowed number of finished, faded results can add up to.
-- **Values.** An event's value is the base plus its players' bands on its eve. It's the same in any
-  two histories with the same rules and the same events that had ended before it began.
-- **Ties.** A payout, times the number tied, is exactly the points for the tie's places at the
-  event's value. No share's division leaves a remainder.
-- **Extra results.** Nobody's points in the standings are lower on any date if events are added, or
-  players are added below all those who finished one. That holds through the values of later events.
-  The claim compares finishes as they're written, so it takes each tie's names in the same order.
+- **Totals.** A player has one result for each event that they finished, and no others. Their total
+  is the sum of their best `best_results`, after fading, from the events that have ended.
+- **Values.** An event's value is the base plus its players' bands on the day before it began. No
+  absence changes it, and nor does any other event that hadn't ended by then.
+- **Ties.** Tied players get equal shares, which add up to exactly the points for their places at
+  the event's value.
+- **Extra results.** Adding an event, or adding players below all who finished one, lowers nobody's
+  points on any date, even through the values of later events. Adding a player higher up, or into a
+  tie, isn't covered, and can lower that player's own total.
 - **Ranks and invitations.** The standings have everyone with points, once and best first. A rank is
   one more than the number of higher totals, and it's invited exactly if it's within `invitations`.
   Nobody is ranked below, or left uninvited in favor of, a player who has no more points.
-- **Protected ranks.** A history's protected entries are accepted exactly if each, by its event's
-  first day, comes in time after the player's latest absence, which had a rank to protect and isn't
-  used too often. That rank is the player's on the day before the absence began. Those that are
-  shown for a date are just the ones in force, with the right entries and days left.
-- **Entry lists.** One has each of the event's players, by their rank on its eve or their protected
-  rank if they use it and it's better. That rank alone decides the invitation, so only a player on a
-  protected rank can come ahead of one with more points, and they cost nobody an invitation.
-- **Targets.** The line is the lowest invited total in today's standings, or there's none if fewer
-  players than `invitations` have points. If the event is then played by its listed players, with no
-  other new results, a player who finishes untied reaches that line exactly if their target said so.
+- **Protected ranks.** A protected rank is the player's on the day before their latest absence
+  began. It's only used after that absence, within the days allowed and no more often than allowed.
+  The ones shown for a date are just those in force, with their days and entries left. An entry
+  that's booked for a later event still counts as left.
+- **Entry lists.** A list has each of the event's players, by their rank on the day before it, or by
+  their protected rank if they use it and it's better. That rank alone decides the invitation. So
+  only a player on a protected rank can come ahead of one with more points, and they cost nobody an
+  invitation.
+- **Targets.** The line is the lowest invited total in today's standings. If fewer players than
+  `invitations` have points, any points reach it. A player reaches the line exactly when their target
+  said so, provided that they finish untied, just the listed players come, and there are no other
+  new results.
 
 The proofs stop here:
 
-- They're about calls that return. None says that a call can't panic.
+- They're about the answers that are given. That a call doesn't panic, refuse a sound file or fail
+  to find an event is only tested.
+- They take names letter for letter, and prove that no two events share one and that nobody is twice
+  in a finish. Refusing two spellings of one name is only tested, on generated spellings.
+- The rule on extra results is proved with each tie's names left in the order they were written.
 - That reducing a fraction to lowest terms keeps its value is checked on every call. That the terms
   are then the lowest is only tested.
-- Reading the file, and refusing one that contradicts itself or has senseless rules, are tested by
-  examples. Of an accepted one, it's proved that no two events share a name and that nobody is twice
-  in a finish. That a sound file is accepted, and an event found by its name, is only tested.
 - Divisions, the points to defend, and the order of protected ranks and of entrants on one rank are
   only tested, against a slow model.
-- The order of targets, the command line, rounding and all that's printed are tested by examples.
+- Reading the file, its other refusals, the order of targets, the command line, rounding and all
+  that's printed are tested by examples.
 
 The model is compared with each call's answers on generated seasons of up to five players and seven
 events. They vary the tables, base, bands, fading steps, divisions and limits, and have ties, events
 of several days, unplayed events, absences and protected entries. A script runs each report on 2,400
-events of 61 players, which takes under a second each.
+events of 61 players, which takes under a second each. Another runs the sample above from a new
+project.
