@@ -12,6 +12,9 @@
    says, though rivals will win points at the same event. The player's own results do fade until
    the event ends.
 
+[REVIEWS.md](REVIEWS.md) has seven more for the owner to decide, each with a case that could hurt a
+player.
+
 ## Rules that must always hold
 
 1. An event's value depends only on rankings from before it began.
@@ -42,7 +45,9 @@
   nobody's rank or invitation away.
 - "Entries left" on a date counts the events that had begun by then, and not later bookings.
 - A new absence ends the protected rank from the one before, and unused entries are lost.
-- Results keep fading during an absence.
+- Results keep fading during an absence, and the player keeps any rank and invitation that they earn.
+- An absence of someone who's in no event is accepted, and protects nothing.
+- An event that's over but has no finish is left out of the standings, with no warning.
 - An entry list says who's invited, but an uninvited player's result isn't refused.
 - The whole file is refused if it has an unknown field, two events of one name, a player twice in
   an event, two spellings of a player's name, a player entered during an absence, two absences of a

@@ -8,7 +8,7 @@ limit, the calendar's ends, cut and doubled files, links, pipes, time zones and 
 panics. Twenty-year histories with up to 5,000 players, 2,000 absences, 100 fading steps or ties of
 200. Pasted names. The library, from another project. Each gap that README.md and NOTES.md name.
 
-### Bugs
+### Bugs, both since fixed
 
 1. **A pasted name splits one player in two, with no warning.** With one invitation, Ann Lee beats
    Bo at one event and is second to him at another that day, where her name has a no-break space.
