@@ -1,53 +1,56 @@
 # Notes
 
-## Open questions about the spec
-
-1. **Is a field's strength read from its players' ranking points, or from their rank numbers?**
-   From their points. With rank numbers, rule 3 below would be false: Ann comes last somewhere, her
-   being there lifts Bo past Cy, and a later event that Ann won against Cy is then worth less.
-2. **What is a protected rank good for?** For entry only: the order of an entry list, the division
-   and the invitation. It earns no points, adds nothing to an event's value and moves nobody in the
-   standings. The player chooses when to use it, and the organizer records that on the event.
-3. **Does the invitation line move while a player chases it?** No. It's today's line, as the spec
-   says, though rivals will win points at the same event. The player's own results do fade until
-   the event ends.
-
-[REVIEWS.md](REVIEWS.md) has seven more for the owner to decide, each with a case that could hurt a
-player.
-
 ## Rules that must always hold
 
 1. An event's value depends only on rankings from before it began.
 2. Tied players split the points for their places equally, in exact fractions.
 3. An extra result never lowers a total, on any date, while everyone's other finishes, and the ties
    that they're in, stay as they were. That includes what it does to the values of later events.
-4. Nobody is ranked below, or left uninvited in favor of, a player with fewer points.
+4. In the standings, nobody is ranked below, or left uninvited in favor of, a player with fewer
+   points. On an entry list, only a protected rank may put a player ahead of one with more points,
+   and that costs nobody an invitation.
 5. A protected rank is used only after an approved absence, and no more often than allowed.
 6. The finish that I'm told I need does reach today's line, and no worse finish does.
+7. "Booked" is never more than "Entries left", and their difference is exactly how many more entries
+   can still be booked on that protected rank.
+8. Every event that has ended by a date is either counted in that date's standings or listed as not
+   counted, and never both.
 
 ## Other rules that a user would notice
 
 - Standings are for the end of their date. A result counts from its event's last day.
+- A field's strength goes by its players' points, and not by their rank numbers, which would break
+  rule 3: a last place can lift someone else's rank, and so change what a later event is worth.
 - Adding a player to an event above someone, or into a tie, takes points from other people. A later
   field may then be weaker, and pay that same player less. The owner accepts this.
 - Only a player with more than 0 points has a rank. One without is in the last division.
+- Totals that print alike but rank differently aren't marked, since `--exact` tells them apart.
 - Everyone who's tied at the last invited rank is invited, so there can be more than `invitations`.
 - The invitation line is the total at that rank, and matching it is enough. While fewer players
   than that have points, any points are enough. Protected ranks don't move it.
-- A finish that's needed is an untied one, and assumes that all the listed entrants come.
+- A target holds today's line fixed, though rivals will win points at the same event. The player's
+  own results do fade until the event ends.
+- A finish that's needed is an untied one, and assumes that all the listed entrants come. Every
+  target report ends by saying so, and that the line may move.
 - `fading` and `target` use only results that were in by their date. `entries` and `results` use
   the whole file, so for an event that's still to come they assume no other results before it.
 - `fading` leaves out a player whose total won't fall, as when only an uncounted result fades.
+- A protected rank is for entry only: the order of an entry list, the division and the invitation.
+  It earns no points, adds nothing to an event's value and moves nobody in the standings. The player
+  chooses when to use it, and the organizer records that on the event.
 - A player on a protected rank enters on the better of that and their own, and spends an entry
   either way. So does one who's listed for an event that hasn't been played.
 - An entry list goes by the ranks on its event's eve, and a protected entry is dated by the event's
-  first day. A protected rank can put a player ahead of one with more points there, but it takes
-  nobody's rank or invitation away.
-- "Entries left" on a date counts the events that had begun by then, and not later bookings.
-- A new absence ends the protected rank from the one before, and unused entries are lost.
+  first day.
+- "Entries left" on a date counts the events that had begun by then. "Booked" counts those that
+  begin after it and spend an entry of that same protected rank, played or not. Entries after a
+  later absence aren't among them.
+- A new absence replaces the protected rank from the one before, even with a worse one, and unused
+  entries are lost.
 - Results keep fading during an absence, and the player keeps any rank and invitation that they earn.
 - An absence of someone who's in no event is accepted, and protects nothing.
-- An event that's over but has no finish is left out of the standings, with no warning.
+- An event with no finish is listed as not counted from its last day on, even if nobody has points.
+  The list ends the standings, by last day and then by name, and the exit code is still 0.
 - An entry list says who's invited, but an uninvited player's result isn't refused.
 - The whole file is refused if it has an unknown field, two events of one name, a player twice in
   an event, two spellings of a player's name, a player entered during an absence, two absences of a

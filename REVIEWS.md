@@ -20,10 +20,11 @@ panics. Twenty-year histories with up to 5,000 players, 2,000 absences, 100 fadi
    says "The source has no `pinball.stet`", and an import by path is refused. README.md's sample
    only compiles inside src/.
 
-### For the owner to decide
+### For the owner to decide, all since answered
 
-The program does what NOTES.md says here, or the spec is silent, but a user could be hurt. The
-figures are from example/circuit.json on 2027-01-09, when the line is 157.10.
+NOTES.md has the rules that the owner chose. At the time, the program did what NOTES.md said, or the
+spec was silent, but a user could be hurt. The figures are from example/circuit.json on 2027-01-09,
+when the line is 157.10.
 
 1. **Should `target` print its conditions?** Hana is told "top 4" at Frostbite 2027. Tied for fourth
    with Finn she has 149.37, and fourth of four after no-shows she has 141.07. The report doesn't say
