@@ -49,6 +49,11 @@ test "a name that's pasted with a no-break space doesn't make a second player" {
   expect sample_history([cup, bowl]).check() fails Problem.two_spellings("Ann Lee", "Ann\u{a0}Lee")
 }
 
+test "a name that's typed with a curly apostrophe doesn't make a second player" {
+  history = sample_history([played("Early", 5, "O'Neil Bo"), played("Late", 5, "Bo O\u{2019}Neil")])
+  expect history.check() fails Problem.two_spellings("O'Neil", "O\u{2019}Neil")
+}
+
 test "a refusal shows the characters in a name that can't be seen" {
   cup = played("Cup", 5, "Ann Bo")
   expect verdict([cup], [away("Bo\u{a0}", 7, 8)]) == `"Bo" is also spelled "Bo<U+00A0>"`
