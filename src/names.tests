@@ -8,6 +8,15 @@ table Reading | words: Str {
   plain       | "Zoe van Lee"
   accented    | "Zo\u{e9} van Lee"
   joined      | "Zoe vanLee"
+  quoted      | "Zoe 'van' Lee"
+  backticked  | "Zoe `van` Lee"
+}
+
+table Apostrophe | char: Char {
+  straight       | '\''
+  opening        | '\u{2018}'
+  closing        | '\u{2019}'
+  modifier       | '\u{2bc}'
 }
 
 table Blank   | char: Char {
@@ -36,6 +45,7 @@ data Typed {
   reading: Reading,
   is_upper: Bool,
   has_separate_accents: Bool,
+  apostrophes: (Apostrophe, Apostrophe),
   before: List<Blank>,
   gap: List<Blank>,
   after: List<Blank>,
@@ -52,6 +62,7 @@ fn with_marks(text: Str, marks: [(u8, Mark)]) -> Text {
 
 fn Typed.name(self) -> Name {
   var text = Text(@reading.words)
+  text = text.replace("'van'", "{@apostrophes.0.char}van{@apostrophes.1.char}")
   if @is_upper { text = unicode.upper(text) }
   if @has_separate_accents { text = unicode.nfd(text) }
   if not @gap.is_empty() { text = text.replace(" ", text_of(@gap)) }
