@@ -58,4 +58,5 @@
 - So are rules in which a worse place pays more, a fading step keeps no less than the one before,
   or a higher band adds less.
 - Two names are the same if they differ only in case, in how an accent was typed, in invisible marks,
-  or in the kind or amount of space around their words. A name with nothing to see is refused.
+  in the kind or amount of space around their words, or in which of U+0027, U+2018, U+2019 and
+  U+02BC is their apostrophe. A name with nothing to see is refused.

@@ -50,6 +50,11 @@ An event lists its `entrants` until it's played, and then its `finish` instead:
 `[["Ana"], ["Ben", "Cleo"], ["Eli"]]` has Ben and Cleo tied for second, and Eli fourth. `protected`
 lists those who enter on the rank that they had the day before their absence began.
 
+Spell each player's name one way. A file is refused if it has two spellings that differ only in
+case, spacing, invisible marks, or how an accent or an apostrophe was typed, as O'Neil and O’Neil do.
+An event can be asked for by any such spelling. **Other misspellings still make a different player,**
+with no warning, so "ONeil" in a finish takes that result away from O'Neil.
+
 ## The library
 
 Add it to a Stet project with `stet add THIS_FOLDER club/pinball`, under any scope in place of

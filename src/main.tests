@@ -51,6 +51,15 @@ test "a bad history exits with 1, and a bad command line or a missing file with 
   })
 }
 
+test "an event can be asked for with any apostrophe" with scenarios {
+  with_example(() => {
+    write_file("bo.json", example.replace("Frostbite 2027", "Bo\u{2019}s Open"))
+    apostrophe = each("'", "\u{2018}", "\u{2019}", "\u{2bc}")
+    expect run_command("target bo.json \"Bo{apostrophe}s Open\" --on 2027-01-09").stdout
+      .starts_with("Bo\u{2019}s Open, 2027-01-30: worth 92%")
+  })
+}
+
 test "an event's results show its value and its ties" with scenarios {
   with_example(() => {
     expect run_command(`results c.json "Spring Tilt"`) == printed("""

@@ -105,6 +105,10 @@ test "an event is found by just the names that read like its own" (own: Typed, a
   }
 }
 
+test "an apostrophe counts even where it's one character with its letter" (apostrophe: Apostrophe) {
+  expect name_key("Flip \u{149} Tilt") == name_key("Flip {apostrophe.char}n Tilt")
+}
+
 test "a name with nothing to see is blank" (blanks: List<Blank>, marks: List<(u8, Mark)>) {
   expect Name.of(with_marks(text_of(blanks), marks)) is none
 }
