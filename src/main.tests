@@ -51,6 +51,16 @@ test "a bad history exits with 1, and a bad command line or a missing file with 
   })
 }
 
+test "a misspelled absence is refused" with scenarios {
+  with_example(() => {
+    unused = example.replace(`"protected": ["Dara"]`, `"protected": []`)
+    file = each(unused, Text(example))
+    write_file("darra.json", file.replace(`"player": "Dara"`, `"player": "Darra"`))
+    expect run_command("standings darra.json --on 2027-01-09")
+      == refused(1, "Darra has an absence but is in no event")
+  })
+}
+
 test "an event can be asked for with any apostrophe" with scenarios {
   with_example(() => {
     write_file("bo.json", example.replace("Frostbite 2027", "Bo\u{2019}s Open"))
