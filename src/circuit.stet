@@ -5,7 +5,7 @@ import big { Nat }
 import time { Date }
 import ./fading { Defense }
 import ./fraction { Fraction }
-import ./history { Absence, Event, History, Problem, keeps_results }
+import ./history { Absence, Event, History, Problem, are_of_players, keeps_results }
 import ./ledger { Ledger, named_win_is_due, win_of }
 import ./names { Name, name_key }
 import ./proofs/extra_results
@@ -40,6 +40,9 @@ pub fn Circuit.replay(take history: History) -> Circuit fails Problem | Refused 
       and is_permutation(result.events, old history.events)
       and is_permutation(result.absences, old history.absences)
   }
+
+  // No absence goes to waste on a name that never plays.
+  claim if succeeds { are_of_players(old history.absences, old history.events) }
 
   history.check()
   History { rules, events, absences } = take history

@@ -125,6 +125,11 @@ pub spec fn Event.has_alone_in(self, place: Int, player: Str) -> Bool {
     and place == 1 + @finish[..at].sum(better => better.size)
 }
 
+// Each absence is that of someone who's entered in one of the events, or who finished one.
+pub spec fn are_of_players(absences: [Absence], events: [Event]) -> Bool {
+  every absence in absences { events.any(event => event.field().has(absence.player)) }
+}
+
 // Fails with the first Problem that it finds.
 pub fn History.check(self) fails Problem {
   claim if succeeds { @events.all_distinct(event => event.name) }
