@@ -48,13 +48,13 @@
 - A new absence replaces the protected rank from the one before, even with a worse one, and unused
   entries are lost.
 - Results keep fading during an absence, and the player keeps any rank and invitation that they earn.
-- An absence of someone who's in no event is accepted, and protects nothing.
 - An event with no finish is listed as not counted from its last day on, even if nobody has points.
   The list ends the standings, by last day and then by name, and the exit code is still 0.
 - An entry list says who's invited, but an uninvited player's result isn't refused.
 - The whole file is refused if it has an unknown field, two events of one name, a player twice in
   an event, two spellings of a player's name, a player entered during an absence, two absences of a
-  player with no day between them, or a protected entry that the rules don't allow.
+  player with no day between them, an absence of someone who's in no event's finish or entrants, or
+  a protected entry that the rules don't allow.
 - So are rules in which a worse place pays more, a fading step keeps no less than the one before,
   or a higher band adds less.
 - Two names are the same if they differ only in case, in how an accent was typed, in invisible marks,

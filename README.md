@@ -48,7 +48,12 @@ Start from [example/circuit.json](example/circuit.json). It has `rules`, `events
 
 An event lists its `entrants` until it's played, and then its `finish` instead:
 `[["Ana"], ["Ben", "Cleo"], ["Eli"]]` has Ben and Cleo tied for second, and Eli fourth. `protected`
-lists those who enter on the rank that they had the day before their absence began.
+lists those who enter on the rank that they had the day before their absence began. An absence is
+refused unless its player is in some event's `finish` or `entrants`.
+
+**A new absence replaces the protected rank from the one before, even with a worse one.** Unused
+entries are lost too. So check a returning player's rank before you approve another absence, however
+short.
 
 Spell each player's name one way. A file is refused if it has two spellings that differ only in
 case, spacing, invisible marks, or how an accent or an apostrophe was typed, as O'Neil and O’Neil do.

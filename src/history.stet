@@ -39,6 +39,7 @@ pub type Problem =
   | protected_but_not_entered(event: Text, player: Text)
   | entered_while_absent(event: Text, player: Text)
   | absences_meet(player: Text)
+  | absent_but_in_no_event(player: Text)
 
 pub Problem is Shown {
   fn text(self) -> Text {
@@ -52,6 +53,7 @@ pub Problem is Shown {
         "{event}: {spelled_out(player)} is protected but not entered"
       :entered_while_absent(event, player) => "{event}: {player} is on an approved absence"
       :absences_meet(player) => "two absences of {player} overlap or touch, so list them as one"
+      :absent_but_in_no_event(player) => "{player} has an absence but is in no event"
     }
   }
 }
@@ -139,6 +141,8 @@ pub fn History.check(self) fails Problem {
     }
   }
 
+  claim if succeeds { are_of_players(@absences, @events) }
+
   var event_names = Set<Text>()
   for at, event in @events {
     invariant @events[..at].all_distinct(done => done.name)
@@ -154,6 +158,7 @@ pub fn History.check(self) fails Problem {
 
   @check_spellings()
   @check_absences()
+  @check_absent_players()
 }
 
 fn Event.check_players(self) {
@@ -212,6 +217,16 @@ fn History.check_absences(self) {
         fail Problem.entered_while_absent(event.name, player)
       }
     }
+  }
+}
+
+// An absence under a misspelled name would leave its player with no protected rank.
+fn History.check_absent_players(self) {
+  claim succeeds == are_of_players(@absences, @events)
+
+  players = Set.of(@events.flat_map(event => event.players()))
+  for absence in @absences {
+    if not players.has(absence.player) { fail Problem.absent_but_in_no_event(absence.player) }
   }
 }
 

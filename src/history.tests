@@ -71,13 +71,22 @@ test "an event can only name a known table, and protect its own players" {
 
 test "nobody plays on any day of an absence" {
   cup = Event { ..played("Cup", 5, "Ann Bo"), last_day: day(7) }
-  expect verdict([cup], [away("Bo", 0, 4), away("Bo", 8, 9), away("Cy", 0, 9)]) == "accepted"
+  bowl = played("Bowl", 10, "Cy")
+  expect verdict([cup, bowl], [away("Bo", 0, 4), away("Bo", 8, 9), away("Cy", 0, 9)]) == "accepted"
   expect verdict([cup], [each(away("Bo", 0, 5), away("Bo", 6, 6), away("Bo", 7, 9))])
     == "Cup: Bo is on an approved absence"
 }
 
 test "a player's absences need a day between them" {
-  expect verdict([], [away("Bo", 6, 9), away("Bo", 0, 4)]) == "accepted"
+  expect verdict([played("Cup", 10, "Bo")], [away("Bo", 6, 9), away("Bo", 0, 4)]) == "accepted"
   expect verdict([], [away("Bo", each(0, 3, 5), 9), away("Bo", 0, 4)])
     == "two absences of Bo overlap or touch, so list them as one"
+}
+
+test "an absent player has to be in some event's finish or entrants, on any date" {
+  events: List<Event> = [played("Opener", 0, "Ann Bo=Di"), upcoming("Next", 22, "Ann Cy")]
+  expect verdict(events, [away(each("Ann", "Di", "Cy"), 4, 19)]) == "accepted"
+  expect verdict(events, [away("Ann", 4, 19), away("Anne", 4, 19)])
+    == "Anne has an absence but is in no event"
+  expect verdict(events, [away("ann", 4, 19)]) == `"Ann" is also spelled "ann"`
 }

@@ -22,6 +22,10 @@ fn field(event: Event) -> List<Text> {
   })
 }
 
+pub fn is_in_an_event(history: History, player: Str) -> Bool {
+  history.events.any(event => field(event).any(name => name == player))
+}
+
 fn adds(history: History, event: Event, player: Str) -> Int {
   points = total(history, player, day_of(event.first_day) - 1)
   history.rules.field.bands

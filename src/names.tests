@@ -82,6 +82,8 @@ test "a player's name has one spelling, wherever it's used" (a: Typed, b: Typed)
   )
   if a.reading == b.reading and a.name() != b.name() {
     expect Circuit.replay(history) fails Problem.two_spellings(_, _)
+  } else if a.reading != b.reading and not history.absences.is_empty() {
+    expect Circuit.replay(history) fails Problem.absent_but_in_no_event(b.name())
   } else {
     expect Circuit.replay(history) succeeds
   }

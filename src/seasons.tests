@@ -1,11 +1,14 @@
 // Tests of whole generated seasons: against a slow model, and against the rules in NOTES.md.
 import ./circuit { Circuit }
 import ./fraction { Fraction }
-import ./history { Event, History, Tie }
+import ./history { Event, History, Problem, Tie }
 import ./model
 import ./protection
-import ./samples { day, day_of }
-import ./sketches { Day, Player, Season, Sketch, as_planned, is_absent, last_day, without_absent }
+import ./samples { away, day, day_of }
+import ./sketches {
+  Day, Player, Season, Sketch, as_planned, is_absent, last_day, without_absent,
+  without_stray_absences,
+}
 
 fn Circuit.points(self, player: Str, on: Int) -> Fraction {
   @standings(day(on)).first_where(row => row.player == player)?.points else model.fraction(0)
@@ -53,12 +56,22 @@ test "a season is refused just if the model refuses one of its protected entries
   }
 }
 
+test "an absence is refused just if its player is in no event" (season: Season, player: Player) {
+  var history = season.history()
+  history.absences.push(away(player.name, last_day, last_day))
+  if model.is_in_an_event(history, player.name) {
+    expect Circuit.replay(history) succeeds
+  } else {
+    expect Circuit.replay(history) fails Problem.absent_but_in_no_event(player.name)
+  }
+}
+
 test "an event has the same value without the events that hadn't ended before it" (season: Season) {
   history = season.history()
   circuit = Circuit.replay(history)
   for event in history.events {
     earlier = history.events.filter(other => other.last_day < event.first_day)
-    alone = Circuit.replay(History { ..history, events: earlier + [event] })
+    alone = Circuit.replay(without_stray_absences(History { ..history, events: earlier + [event] }))
     expect circuit.value(event.name) == alone.value(event.name)
     expect circuit.payouts(event.name) == alone.payouts(event.name)
   }
@@ -97,7 +110,7 @@ test "extra results lower nobody's total, if the other finishes and their ties s
     if not finish.is_empty() { fewer.events.push(Event { ..event, finish, protected: [] }) }
   }
 
-  expect_no_total_lower(Circuit.replay(fewer), Circuit.replay(history))
+  expect_no_total_lower(Circuit.replay(without_stray_absences(fewer)), Circuit.replay(history))
 }
 
 fn History.through(self, today: Int) -> History {

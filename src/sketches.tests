@@ -106,7 +106,13 @@ pub fn Season.wishful_history(self) -> History {
 
   events = events.filter_map(event => without_absent(event, absences))
   if @unplayed is some(at) and at < events.size { events[at] = as_planned(events[at]) }
-  History { rules: @rules(), events, absences }
+  without_stray_absences(History { rules: @rules(), events, absences })
+}
+
+// Leaves out the absences of those who are in no event.
+pub fn without_stray_absences(take history: History) -> History {
+  absences = history.absences.filter(each => model.is_in_an_event(history, each.player))
+  History { ..history, absences }
 }
 
 fn meet(a: Absence, b: Absence) -> Bool {
