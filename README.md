@@ -23,9 +23,7 @@ The last one prints the finish that each entrant needs:
     Dara         61.45      245.45  top 2
     Gus          59.48      235.28  top 2
     Ivo           0.00      184.00  win
-
-That's an untied finish, with all of the entrants there. It reaches today's line, which may have
-moved by then.
+    This assumes an untied finish, with every entrant there. The line may move.
 
 `--on` is today unless you give it, and `--days` is 90. Points are only rounded when they're
 printed, and `--exact` prints them as fractions. The exit code is 1 for a mistake in the file or an

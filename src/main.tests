@@ -143,6 +143,7 @@ test "the target report gives each entrant's finish" with scenarios {
       Dara         61.45      245.45  top 2
       Gus          59.48      235.28  top 2
       Ivo           0.00      184.00  win
+      This assumes an untied finish, with every entrant there. The line may move.
       """)
     expect run_command(`target c.json "Frostbite 2027"`)
       == refused(1, "Frostbite 2027 is over by the end of 2027-03-01")
@@ -150,7 +151,10 @@ test "the target report gives each entrant's finish" with scenarios {
       .contains("Invitation line on 2025-01-01: any points at all")
 
     write_file("one.json", example.replace(`"invitations": 4`, `"invitations": 1`))
-    expect run_command(`target one.json "Frostbite 2027" --on 2027-01-09`).stdout
-      .ends_with("184.00  out of reach\n")
+    expect run_command(`target one.json "Frostbite 2027" --on 2027-01-09`).stdout.ends_with("""
+      184.00  out of reach
+      This assumes an untied finish, with every entrant there. The line may move.
+
+      """)
   })
 }

@@ -143,4 +143,5 @@ pub fn target(circuit: Circuit, event_name: Str, today: Date, style: Style) -> T
   heading(circuit.event(event_name), chase.value)
     + "Invitation line on {today}: {line}\n"
     + format_table(rows, [:left, :right, :right])
+    + "This assumes an untied finish, with every entrant there. The line may move.\n"
 }
