@@ -25,6 +25,9 @@ The last one prints the finish that each entrant needs:
     Ivo           0.00      184.00  win
     This assumes an untied finish, with every entrant there. The line may move.
 
+Under the standings are the protected ranks that are in force. `Booked` is how many of a player's
+`Entries left` already go to later events, so only the difference can still be booked.
+
 `--on` is today unless you give it, and `--days` is 90. Points are only rounded when they're
 printed, and `--exact` prints them as fractions. The exit code is 1 for a mistake in the file or an
 event that's unknown or over, 2 for a bad command line or a file that can't be read, and 3 if the

@@ -101,7 +101,14 @@ pub fn Circuit.standings(self, date: Date) -> List<Standing> {
   })
 }
 
-pub data ProtectedRank { player: Text, rank: Rank, entries_left: Size, days_left: Int }
+// `booked` is how many of `entries_left` go to events that begin after the date, played or not.
+pub data ProtectedRank {
+  player: Text,
+  rank: Rank,
+  entries_left: Size,
+  booked: Size,
+  days_left: Int,
+}
 
 // Returns the protected ranks that are in force on `date` and have entries left, best first.
 pub fn Circuit.protected_ranks(self, date: Date) -> List<ProtectedRank> {
@@ -122,6 +129,7 @@ pub fn Circuit.protected_ranks(self, date: Date) -> List<ProtectedRank> {
         player,
         rank,
         entries_left,
+        booked: protection.booked(date),
         days_left: protection.days_left(date),
       })
     }
@@ -137,11 +145,13 @@ pub spec fn Circuit.is_in_force(self, row: ProtectedRank, date: Date) -> Bool {
   away = absences_of(@absences, row.player)
   at = latest_of(away, date) else return false
   back_for = date.day_number() - away[at].last_day.day_number()
-  used = entries_on(@events, row.player, away, at).count(first_day => first_day <= date)
+  entered = entries_on(@events, row.player, away, at)
+  used = entered.count(first_day => first_day <= date)
   kept_rank(@ledger, away[at]) == row.rank
     and back_for >= 1
     and row.days_left == limits.within_days - back_for >= 0
     and row.entries_left == limits.entries - used > 0
+    and row.booked == entered.count(first_day => first_day > date)
 }
 
 pub data UnknownEvent { name: Text }

@@ -91,8 +91,8 @@ test "protected ranks are shown under the standings, and in an entry list" with 
   with_example(() => {
     expect run_command("standings c.json --on 2027-01-09").stdout.ends_with("""
       Protected ranks
-      Rank  Player  Entries left  Days left
-         1  Dara               1        140
+      Rank  Player  Entries left  Booked  Days left
+         1  Dara               1       1        140
 
       """)
     expect run_command(`entries c.json "Frostbite 2027"`) == printed("""

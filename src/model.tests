@@ -148,10 +148,17 @@ fn protected_rank(history: History, player: Str, on: Int) -> ProtectedRank? {
     event.protected.has(absence.player) and absence.last_day < event.first_day <= day(on)
   })
 
+  booked = history.events.count(event => {
+    event.protected.has(absence.player)
+      and event.first_day > day(on)
+      and absence_by(history, player, day_of(event.first_day)) == absence
+  })
+
   ProtectedRank {
     player,
     rank: try rank(history, player, day_of(absence.first_day) - 1),
     entries_left: try Size.of(limits.entries - used),
+    booked,
     days_left: limits.within_days - back_for,
   }
 }

@@ -52,6 +52,9 @@ pub fn Protection.entries_left(self, date: Date) -> Size {
   @limits.entries - @entered.count(first_day => first_day <= date)
 }
 
+// Returns how many of the entries that were left at the end of `date` are spent by later events.
+pub fn Protection.booked(self, date: Date) -> Size { @entered.count(first_day => first_day > date) }
+
 // Uses one entry, for an event that begins on `date`.
 pub fn Protection.enter(edit self, date: Date) fails Refusal {
   claim succeeds

@@ -53,6 +53,25 @@ test "the protected ranks for a date count the entries made by then" {
   expect circuit.in_force(391) == ""
 }
 
+fn Circuit.bookings(self, on: Int) -> Text {
+  @protected_ranks(day(on))
+    .map(row => "{row.player}: {row.booked} of {row.entries_left}")
+    .join(", ")
+}
+
+test "later events are booked, played or not, unless they follow another absence" {
+  later: List<Event> = [
+    protecting("Ann", lasting_through(23, upcoming("Weekend", 22, "Ann Bo"))),
+    protecting("Ann", played("Next", 29, "Bo Ann")),
+    protecting("Ann", upcoming("Spring", 64, "Ann Bo")),
+  ]
+  circuit = after_cup(later, [away("Ann", 4, 19), away("Ann", 40, 58), away("Bo", 4, 19)])
+  expect circuit.bookings(21) == "Ann: 2 of 2, Bo: 0 of 2"
+  expect circuit.bookings(each(22, 28)) == "Ann: 1 of 1, Bo: 0 of 2"
+  expect circuit.bookings(29) == "Bo: 0 of 2"
+  expect circuit.bookings(59) == "Ann: 1 of 2, Bo: 0 of 2"
+}
+
 test "a protected rank changes nobody's points or rank" {
   back = played("Back", 301, "Cy Bo")
   expect after_cup([protecting("Bo", back)], [away("Bo", 10, 300)]).standings(day(301))

@@ -45,12 +45,12 @@ fn protected_ranks(circuit: Circuit, date: Date) -> Text {
   in_force = circuit.protected_ranks(date)
   if in_force.is_empty() { return "" }
 
-  var rows: List<List<Text>> = [["Rank", "Player", "Entries left", "Days left"]]
+  var rows: List<List<Text>> = [["Rank", "Player", "Entries left", "Booked", "Days left"]]
   for row in in_force {
-    rows.push(["{row.rank}", row.player, "{row.entries_left}", "{row.days_left}"])
+    rows.push(["{row.rank}", row.player, "{row.entries_left}", "{row.booked}", "{row.days_left}"])
   }
 
-  "\nProtected ranks\n" + format_table(rows, [:right, :left, :right, :right])
+  "\nProtected ranks\n" + format_table(rows, [:right, :left, :right, :right, :right])
 }
 
 // Returns the line that introduces a report on one event.

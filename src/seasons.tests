@@ -4,7 +4,7 @@ import ./fraction { Fraction }
 import ./history { Event, History, Problem, Tie }
 import ./model
 import ./protection
-import ./samples { away, day, day_of }
+import ./samples { away, day, day_of, protecting, upcoming }
 import ./sketches {
   Day, Player, Season, Sketch, as_planned, is_absent, last_day, without_absent,
   without_stray_absences,
@@ -44,6 +44,23 @@ test "the protected ranks match the model on every day" (season: Season) {
   circuit = Circuit.replay(history)
   for on in -1..=last_day {
     expect circuit.protected_ranks(day(on)) == model.protected_ranks(history, on)
+  }
+}
+
+test "the entries that aren't booked can all be booked, and no more" (season: Season) {
+  history = season.history()
+  circuit = Circuit.replay(history)
+  for on in 0..=last_day {
+    for row in circuit.protected_ranks(day(on)) {
+      expect row.booked <= row.entries_left
+      var fuller = copy history
+      for extra in 0..=row.entries_left - row.booked {
+        expect Circuit.replay(fuller) succeeds
+        fuller.events.push(protecting(row.player, upcoming("Extra {extra}", on, row.player)))
+      }
+
+      expect Circuit.replay(fuller) fails protection.Refused { reason: :used_up, .. }
+    }
   }
 }
 
