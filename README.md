@@ -26,7 +26,9 @@ The last one prints the finish that each entrant needs:
     This assumes an untied finish, with every entrant there. The line may move.
 
 Under the standings are the protected ranks that are in force. `Booked` is how many of a player's
-`Entries left` already go to later events, so only the difference can still be booked.
+`Entries left` already go to later events, so only the difference can still be booked. Last come
+any events that have ended but have no finish yet. The standings don't count them, so look there
+before you send invitations.
 
 `--on` is today unless you give it, and `--days` is 90. Points are only rounded when they're
 printed, and `--exact` prints them as fractions. The exit code is 1 for a mistake in the file or an
@@ -65,9 +67,9 @@ with no warning, so "ONeil" in a finish takes that result away from O'Neil.
 
 Add it to a Stet project with `stet add THIS_FOLDER club/pinball`, under any scope in place of
 `club`. [pinball.stet](pinball.stet) lists its types, and [src/circuit.stet](src/circuit.stet) has
-the calls: `replay`, and then `standings`, `protected_ranks`, `value`, `payouts`, `entries`,
-`defenses` and `chase`. They return records with exact fractions, and touch no files or clocks.
-src/report.stet turns them into the tables above.
+the calls: `replay`, and then `standings`, `not_counted`, `protected_ranks`, `value`, `payouts`,
+`entries`, `defenses` and `chase`. They return records with exact fractions, and touch no files or
+clocks. src/report.stet turns them into the tables above.
 
 ```stet
 import time { Date }

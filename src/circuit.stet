@@ -101,6 +101,18 @@ pub fn Circuit.standings(self, date: Date) -> List<Standing> {
   })
 }
 
+// Returns the events that have ended by `date` but have no finish, so that its standings leave them
+// out. They're in order of their last days, and then of their names.
+pub fn Circuit.not_counted(self, date: Date) -> List<Event> {
+  claim every event: Event {
+    result.has(event) == (@events.has(event) and event.finish.size == 0 and event.last_day <= date)
+  }
+
+  @events
+    .filter(event => not event.is_played() and event.last_day <= date)
+    .sorted_by(event => (event.last_day, event.name[..]))
+}
+
 // `booked` is how many of `entries_left` go to events that begin after the date, played or not.
 pub data ProtectedRank {
   player: Text,

@@ -18,6 +18,18 @@ test "the standings for a date have what had been played by then" {
   expect circuit.summary(210) == ""
 }
 
+test "events with no finish are listed from their last days, by those and then by name" {
+  circuit = Circuit.replay(sample_history([
+    played("Opener", 1, "Ann Bo"),
+    Event { ..upcoming("Weekend", 2, "Ann Bo"), last_day: day(23) },
+    Event { ..upcoming("League", 22, "Bo"), last_day: day(23) },
+    upcoming("Tilt", 21, "Bo"),
+    Event { ..upcoming("Long", 23, "Bo"), last_day: day(24) },
+  ]))
+  expect circuit.not_counted(day(20)).is_empty()
+  expect circuit.not_counted(day(23)).map(event => event.name) == ["Tilt", "League", "Weekend"]
+}
+
 test "players who are level share a rank, a division and an invitation" {
   rows = Circuit.replay(sample_history([played("Cup", 0, "Di Cy=Bo Ann Ed")])).standings(day(0))
   expect rows.map(row => "{row.rank} {row.player} {row.division else "-"} {row.is_invited}")

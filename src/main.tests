@@ -110,6 +110,45 @@ test "protected ranks are shown under the standings, and in an entry list" with 
   })
 }
 
+test "the standings end with the events that are over but have no finish" with scenarios {
+  with_example(() => {
+    standings = run_command("standings c.json --on 2027-03-01")
+    expect standings.exit_code == 0
+    expect standings.stdout.ends_with("""
+
+      Not counted, with no finish yet
+      Ended       Event
+      2027-01-31  Frostbite 2027
+
+      """)
+  })
+}
+
+test "a missing finish is listed even if nobody has points, or after protected ranks"
+    with scenarios {
+  with_example(() => {
+    opener = `{"name": "Opener", "table": "local", "entrants": ["Ana"], `
+      + `"first_day": "2024-01-31", "last_day": "2024-01-31"},`
+    write_file("late.json", example.replace(`"events": [`, `"events": [` + opener))
+    expect run_command("standings late.json --on 2024-01-31") == printed("""
+      Nobody has points on 2024-01-31.
+
+      Not counted, with no finish yet
+      Ended       Event
+      2024-01-31  Opener
+      """)
+    expect run_command("standings late.json --on 2027-01-09").stdout.ends_with("""
+      Rank  Player  Entries left  Booked  Days left
+         1  Dara               1       1        140
+
+      Not counted, with no finish yet
+      Ended       Event
+      2024-01-31  Opener
+
+      """)
+  })
+}
+
 test "the fading report lists each drop, and the total that it leaves" with scenarios {
   with_example(() => {
     expect run_command("fading c.json --on 2026-04-01 --days 30") == printed("""

@@ -114,6 +114,17 @@ pub fn standings(history: History, on: Int) -> List<Standing> {
   rows.sorted_by(row => row.rank)
 }
 
+pub fn not_counted(history: History, on: Int) -> List<Event> {
+  var found = List<Event>()
+  for ended in 0..=on {
+    for event in history.events.sorted_by(each => each.name[..]) {
+      if day_of(event.last_day) == ended and not event.entrants.is_empty() { found.push(event) }
+    }
+  }
+
+  found
+}
+
 pub fn payouts(history: History, event: Event) -> List<Payout> {
   var rows = List<Payout>()
   for at, tie in event.finish {

@@ -20,7 +20,7 @@ fn yes_or_no(answer: Bool) -> Text {
 }
 
 pub fn standings(circuit: Circuit, date: Date, style: Style) -> Text {
-  ranks(circuit, date, style) + protected_ranks(circuit, date)
+  ranks(circuit, date, style) + protected_ranks(circuit, date) + not_counted(circuit, date)
 }
 
 fn ranks(circuit: Circuit, date: Date, style: Style) -> Text {
@@ -51,6 +51,15 @@ fn protected_ranks(circuit: Circuit, date: Date) -> Text {
   }
 
   "\nProtected ranks\n" + format_table(rows, [:right, :left, :right, :right, :right])
+}
+
+fn not_counted(circuit: Circuit, date: Date) -> Text {
+  events = circuit.not_counted(date)
+  if events.is_empty() { return "" }
+
+  var rows: List<List<Text>> = [["Ended", "Event"]]
+  for event in events { rows.push(["{event.last_day}", event.name]) }
+  "\nNot counted, with no finish yet\n" + format_table(rows, [:left, :left])
 }
 
 // Returns the line that introduces a report on one event.

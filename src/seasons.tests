@@ -22,6 +22,22 @@ test "the standings match the model on every day" (season: Season) {
   }
 }
 
+test "the events that aren't counted match the model on every day" (
+  season: Season,
+  unplayed: List<Day>,
+) {
+  var history = season.wishful_history()
+  for at, edit event in history.events {
+    event.protected = []
+    if unplayed.any(pick => pick == at) { event = as_planned(event) }
+  }
+
+  circuit = Circuit.replay(history)
+  for on in -1..=last_day {
+    expect circuit.not_counted(day(on)) == model.not_counted(history, on)
+  }
+}
+
 test "each event's value and payouts match the model" (season: Season) {
   history = season.history()
   circuit = Circuit.replay(history)
