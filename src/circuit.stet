@@ -6,7 +6,7 @@ import time { Date }
 import ./fading { Defense }
 import ./fraction { Fraction }
 import ./history { Absence, Event, History, Problem, are_of_players, keeps_results }
-import ./ledger { Ledger, named_win_is_due, win_of }
+import ./ledger { Ledger, finishers_are_counted, named_win_is_due, win_of }
 import ./names { Name, name_key }
 import ./proofs/extra_results
 import ./proofs/played_out
@@ -125,6 +125,7 @@ pub data ProtectedRank {
 // Returns the protected ranks that are in force on `date` and have entries left, best first.
 pub fn Circuit.protected_ranks(self, date: Date) -> List<ProtectedRank> {
   claim every row: ProtectedRank { result.has(row) == @is_in_force(row, date) }
+  claim every row in result { row.booked <= row.entries_left }
 
   var found = List<ProtectedRank>()
   for player, _ in @protections.by_player {

@@ -67,6 +67,52 @@ pub proof fn protection_is_earned(circuit: Circuit, player: Text) {
   protection.entries_are_limited(circuit.ledger, circuit.absences, circuit.events, player)
 }
 
+// Say that a player is entered in more events on the protected rank that a row shows. The rules
+// allow that exactly if the row has that many entries left that aren't booked.
+pub proof fn unbooked_entries_can_be_booked(
+  circuit: Circuit,
+  date: Date,
+  row: ProtectedRank,
+  more: [Event],
+) {
+  spec away = absences_of(circuit.absences, row.player)
+  spec limits = circuit.ledger.rules.protection
+
+  require circuit.is_in_force(row, date)
+  require protection.are_entries_in_time(more, row.player, away, date, limits.within_days)
+
+  claim are_allowed(circuit.ledger, circuit.absences, circuit.events + more)
+    == (more.size <= row.entries_left - row.booked)
+
+  spec entered = entries_on(circuit.events, row.player, away, latest_of(away, date) else 0)
+  prove entered.size == limits.entries - row.entries_left + row.booked
+  protection.more_entries_are_allowed(
+    circuit.protections, circuit.ledger, circuit.absences, circuit.events, row.player, date, more,
+  )
+}
+
+// An event that has ended is either listed as not counted, and then nobody's total has a result
+// from it, or it isn't, and then all of its players' do.
+pub proof fn ended_event_is_counted_or_listed(circuit: Circuit, date: Date, event: Event) {
+  spec day = date.day_number()
+
+  require circuit.events.has(event), event.last_day <= date
+
+  claim if circuit.not_counted(date) returns listed {
+    every player: Text {
+      circuit.ledger.finished_by(player, day).any(win => win.event == event.name)
+        == (not listed.has(event) and event.field().any(name => name == player))
+    }
+  }
+
+  prove every player: Text {
+    circuit.ledger.finished_by(player, day).any(win => win.event == event.name)
+      == (event.finish.size > 0 and event.field().any(name => name == player))
+  } by {
+    finishers_are_counted(circuit.ledger, circuit.events, event, player, day)
+  }
+}
+
 // The line that a target aims at is a total in today's standings, and those who are invited there
 // are just those who reach it.
 pub proof fn line_is_todays(circuit: Circuit, event_name: Str, today: Date) {

@@ -55,3 +55,29 @@ pub proof fn named_win_is_due(
 
   prove events.any(each => ledger.due(each, player).has(win))
 }
+
+// An event that has ended is in the totals of just those who finished it.
+pub proof fn finishers_are_counted(
+  ledger: Ledger,
+  events: [Event],
+  event: Event,
+  player: Text,
+  day: Int,
+) {
+  require ledger.is_replay_of(events), events.all_distinct(each => each.name)
+  require events.has(event), event.last_day.day_number() <= day
+  claim ledger.finished_by(player, day).any(win => win.event == event.name)
+    == (event.finish.size > 0 and event.field().any(name => name == player))
+
+  prove (event.tie_of(player) is not none)
+    == (event.finish.size > 0 and event.field().any(name => name == player))
+
+  if ledger.finished_by(player, day).first_where(win => win.event == event.name) is some(win) {
+    named_win_is_due(ledger, events, event, player, win)
+  }
+
+  if event.tie_of(player) is not none {
+    prove ledger.wins(player).has(ledger.due(event, player)[0])
+    prove ledger.finished_by(player, day).has(ledger.due(event, player)[0])
+  }
+}

@@ -65,6 +65,67 @@ proof fn entering_keeps_replay(
   claim are_allowed(ledger, absences, done + [next])
 }
 
+// Each event protects just this player, in the days allowed after the absence that's their latest
+// on `date`, and before any other.
+pub spec fn are_entries_in_time(
+  events: [Event],
+  player: Str,
+  own: [Absence],
+  date: Date,
+  within_days: Int,
+) -> Bool {
+  at = latest_of(own, date) else return false
+  every event in events {
+    event.protected.size == 1
+      and event.protects(player)
+      and latest_of(own, event.first_day) == at
+      and 1 <= event.first_day.day_number() - own[at].last_day.day_number() <= within_days
+  }
+}
+
+// More entries that are in time are allowed just while their absence has room for them.
+pub proof fn more_entries_are_allowed(
+  protections: Protections,
+  ledger: Ledger,
+  absences: [Absence],
+  events: [Event],
+  player: Text,
+  date: Date,
+  more: [Event],
+) {
+  spec own = absences_of(absences, player)
+  spec limits = ledger.rules.protection
+  spec at = latest_of(own, date) else 0
+  spec entered = entries_on(events, player, own, at)
+
+  require protections.is_replay_of(ledger, absences, events), are_allowed(ledger, absences, events)
+  require are_entries_in_time(more, player, own, date, limits.within_days)
+
+  claim if kept_rank(ledger, own[at]) is not none {
+    are_allowed(ledger, absences, events + more) == (entered.size + more.size <= limits.entries)
+  }
+
+  prove entered == protections.of(player)[at].entered
+  prove entered.size <= limits.entries
+  prove every other: Text {
+    every n: Int {
+      entries_on(events + more, other, absences_of(absences, other), n).size
+        == entries_on(events, other, absences_of(absences, other), n).size
+          + if other == player and n == at { more.size } else { 0 }
+    }
+  } by {
+    prove every event in more {
+      (event.protects(other) and latest_of(absences_of(absences, other), event.first_day) == n)
+        == (other == player and n == at)
+    }
+  }
+
+  prove entries_on(events + more, player, own, at).size == entered.size + more.size
+  if more.first() is some(first) {
+    prove (events + more).has(first) and first.protected[0] == player
+  }
+}
+
 pub proof fn entries_are_limited(
   ledger: Ledger,
   absences: [Absence],
