@@ -207,6 +207,8 @@ pub fn Circuit.payouts(self, event_name: Str) -> List<Payout> fails UnknownEvent
     invariant payouts.size == event.finish[..at].sum(better => better.size)
     invariant payouts.map(row => row.player)
       == event.finish[..at].flat_map(better => better).map(name => Text(name))
+
+    // Each row is right when it's added, and is never changed.
     invariant every row in payouts { @is_payout_of(event, row) }
 
     place = payouts.size + 1

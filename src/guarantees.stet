@@ -38,7 +38,6 @@ pub proof fn extra_results_never_lower(before: Circuit, after: Circuit, date: Da
       spec (a, b) = (before.ledger, after.ledger)
       spec (had, has) = (a.ticks_of(was.player, day), b.ticks_of(was.player, day))
       extra_results.total_is_no_lower(a, before.events, b, after.events, was.player, day)
-      prove has > 0
       if new_rows.first_where(now => now.player == was.player) is some(now) {
         scale.compare_as_ticks(b.scale, now.points, has, a.scale, was.points, had)
       }

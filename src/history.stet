@@ -177,9 +177,7 @@ fn first_repeat(names: [Name]) -> Text? {
   claim if result is none { names.all_distinct(name => name) }
 
   var seen = Set<Text>()
-  for at, name in names {
-    invariant every done in names[..at] { seen.has(done) }
-
+  for name in names {
     if not seen.add(name) { return name }
   }
 

@@ -127,8 +127,6 @@ proof fn value_is_no_lower(a: Ledger, was: Event, b: Ledger, now: Event) {
 
   claim a.value_of(was) <= b.value_of(now)
 
-  spec extra = now.finish[was.finish.size..]
-  prove now.field() == was.field() + extra.flat_map(tie => tie)
   sum_le(was.field(), player => a.strength_of(player, eve), player => b.strength_of(player, eve))
 }
 
@@ -210,7 +208,6 @@ pub proof fn total_by_events(ledger: Ledger, events: [Event], player: Str, day: 
       live_worths(ledger.rules, ledger.due(last, player).filter(each => each.ended <= day), day)
     total_by_events(ledger, front, player, day, count)
     total_by_events(ledger, front, player, day, count - 1)
-    prove live_worths(ledger.rules, wins.filter(each => each.ended <= day), day) == earlier + latest
     prove latest == [] or latest == [worth(ledger, last, player, day)]
     prove events.map(event => worth(ledger, event, player, day))
       == front.map(event => worth(ledger, event, player, day)) + [worth(ledger, last, player, day)]

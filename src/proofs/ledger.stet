@@ -78,6 +78,5 @@ pub proof fn finishers_are_counted(
 
   if event.tie_of(player) is not none {
     prove ledger.wins(player).has(ledger.due(event, player)[0])
-    prove ledger.finished_by(player, day).has(ledger.due(event, player)[0])
   }
 }

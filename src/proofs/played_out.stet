@@ -167,7 +167,6 @@ proof fn same_events_are_no_lower(
   prove every at, event in a_events {
     if had[at].worth > 0 { is_matched(had[at], b_ties, has, a_ties) }
   } by {
-    prove event.finish.size > 0
     if b_events.find(event) is some(found) {
       worth_is_no_lower(a, event, b, event, player, day)
       prove has[found].name == had[at].name and had[at].worth * b_ties <= has[found].worth * a_ties

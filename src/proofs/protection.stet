@@ -39,7 +39,6 @@ proof fn next_event_is_allowed(
     } by {
       spec own = absences_of(absences, player)
       if latest_of(own, events[next].first_day) is some(at) {
-        prove events[next].protects(player)
         prove entries_on(events, player, own, at).size
           > entries_on(events[..next], player, own, at).size
       }
@@ -105,8 +104,6 @@ pub proof fn more_entries_are_allowed(
     are_allowed(ledger, absences, events + more) == (entered.size + more.size <= limits.entries)
   }
 
-  prove entered == protections.of(player)[at].entered
-  prove entered.size <= limits.entries
   prove every other: Text {
     every n: Int {
       entries_on(events + more, other, absences_of(absences, other), n).size

@@ -32,11 +32,9 @@ proof fn scores_are_the_totals(ledger: Ledger, day: Int, players: [Text], scores
   prove kept.map(score => score.total.value()) == totals.filter(ticks => ticks > 0)
   prove players.all_distinct(player => player)
   prove scores.all_distinct(score => score.player)
-  prove kept.all_distinct(score => score.player)
   prove every player: Text {
     if ledger.ticks_of(player, day) > 0 { kept.any(score => score.player == player) }
   } by {
-    prove ledger.results.has(player)
     prove keys.has(player)
   }
 }
