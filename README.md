@@ -97,11 +97,16 @@ These are proved of the library's answers, for every history that it accepts. Th
   tie, isn't covered, and can lower that player's own total.
 - **Ranks and invitations.** The standings have everyone with points, once and best first. A rank is
   one more than the number of higher totals, and it's invited exactly if it's within `invitations`.
-  Nobody is ranked below, or left uninvited in favor of, a player who has no more points.
+  Nobody there is ranked below, or left uninvited in favor of, a player who has no more points.
+- **Missing finishes.** The events that are listed as not counted are just those that have ended and
+  have no finish. A listed event is in nobody's results. Any other that has ended is in the results
+  of all its players.
+- **Absences.** Every absence is that of someone in an event's finish or entrants.
 - **Protected ranks.** A protected rank is the player's on the day before their latest absence
   began. It's only used after that absence, within the days allowed and no more often than allowed.
-  The ones shown for a date are just those in force, with their days and entries left. An entry
-  that's booked for a later event still counts as left.
+  The ones shown for a date are just those in force, with their days and entries left, and how
+  many of those later events have booked. That's never more than are left. The difference is exactly
+  how many more entries the rules allow on that rank, within its days and before any later absence.
 - **Entry lists.** A list has each of the event's players, by their rank on the day before it, or by
   their protected rank if they use it and it's better. That rank alone decides the invitation. So
   only a player on a protected rank can come ahead of one with more points, and they cost nobody an
@@ -120,8 +125,11 @@ The proofs stop here:
 - The rule on extra results is proved with each tie's names left in the order they were written.
 - That reducing a fraction to lowest terms keeps its value is checked on every call. That the terms
   are then the lowest is only tested.
-- Divisions, the points to defend, and the order of protected ranks and of entrants on one rank are
-  only tested, against a slow model.
+- What can still be booked is proved against the rules for protected entries, with everyone's points
+  as they are. That a file with those bookings is then accepted, and with one more is refused, is
+  tested on generated seasons.
+- Divisions, the points to defend, and the order of protected ranks, of uncounted events and of
+  entrants on one rank are only tested, against a slow model.
 - Reading the file, its other refusals, the order of targets, the command line, rounding and all
   that's printed are tested by examples.
 
