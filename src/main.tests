@@ -1,5 +1,8 @@
 // These tests run the real main on a simulated machine, whose date is 2027-03-01.
+import json
 import server/scenarios { CommandResult, run_command, write_file }
+import ./history { Absence, Event }
+import ./samples { away, day, played, protecting, upcoming }
 
 const example: Str = embed "../example/circuit.json"
 
@@ -195,5 +198,107 @@ test "the target report gives each entrant's finish" with scenarios {
       This assumes an untied finish, with every entrant there. The line may move.
 
       """)
+  })
+}
+
+// Runs a command on a circuit with one invitation, and with these events and absences.
+fn run_small(command: Str, events: List<Event>, absences: List<Absence> = []) -> CommandResult {
+  rules = """
+    \{"best_results": 3, "invitations": 1, "tables": \{"open": [100, 60, 30]},
+    "fading": [\{"after_days": 30, "percent": 50}], "field": \{"base_percent": 100, "bands": []},
+    "protection": \{"entries": 3, "within_days": 60}}
+    """
+  write_file(
+    "small.json",
+    "\{\"rules\": {rules}, \"events\": {json.encode(events)}, \"absences\": {json.encode(absences)}}",
+  )
+  run_command(command)
+}
+
+test "a small circuit's slips in names are refused" with scenarios {
+  with_example(() => {
+    events: List<Event> = [played("Early", 1, "O'Neil Bo"), played("Late", 1, "Bo O\u{2019}Neil")]
+    expect run_small("standings small.json", events)
+      == refused(1, "\"O'Neil\" is also spelled \"O\u{2019}Neil\"")
+    expect run_small("standings small.json", [played("Opener", 1, "Ann Bo")], [away("Anne", 4, 19)])
+      == refused(1, "Anne has an absence but is in no event")
+  })
+}
+
+test "a small circuit's target is printed in full" with scenarios {
+  with_example(() => {
+    events: List<Event> = [
+      played("Opener", 1, "Ann Bo"),
+      upcoming("Bo\u{2019}s Open", 15, "Ann Bo Cy"),
+    ]
+    expect run_small(`target small.json "Bo's Open" --on 2026-01-09`, events) == printed("""
+      Bo\u{2019}s Open, 2026-01-16: worth 100% of the open table
+      Invitation line on 2026-01-09: 100.00 points
+      Player  Without it  With a win  Finish needed
+      Ann         100.00      200.00  none
+      Bo           60.00      160.00  top 2
+      Cy            0.00      100.00  win
+      This assumes an untied finish, with every entrant there. The line may move.
+      """)
+  })
+}
+
+test "a small circuit's standings are printed in full" with scenarios {
+  with_example(() => {
+    opener = played("Opener", 1, "Ann Bo")
+    weekend = protecting("Ann", Event { ..upcoming("Weekend", 22, "Ann Bo"), last_day: day(23) })
+    ranks = """
+      Rank  Player  Points  Division  Invited
+         1  Ann     100.00  -         yes
+         2  Bo       60.00  -         no
+
+      Protected ranks
+      Rank  Player  Entries left  Booked  Days left
+      """
+
+    expect run_small(
+      "standings small.json --on 2026-01-21",
+      [opener, upcoming("Next", 22, "Ann Cy")],
+      [away("Ann", 4, 19), away("Cy", 4, 19)],
+    )
+      == printed("""
+        Standings on 2026-01-21
+        {ranks}
+           1  Ann                3       0         59
+        """)
+
+    booked: List<Event> = [
+      protecting("Ann", played("Next", 29, "Bo Ann")),
+      protecting("Ann", upcoming("Spring", 64, "Ann Bo")),
+    ]
+    expect run_small("standings small.json --on 2026-01-23", [opener, weekend] + booked, [
+      away("Ann", 4, 19),
+      away("Ann", 40, 58),
+    ])
+      == printed("""
+        Standings on 2026-01-23
+        {ranks}
+           1  Ann                2       1         57
+        """)
+
+    unfinished: List<Event> = [
+      Event { ..upcoming("League", 2, "Bo"), last_day: day(23) },
+      upcoming("Tilt", 21, "Bo"),
+      Event { ..upcoming("Long", 23, "Bo"), last_day: day(24) },
+    ]
+    expect run_small("standings small.json --on 2026-01-24", [opener, weekend] + unfinished, [
+      away("Ann", 4, 19),
+    ])
+      == printed("""
+        Standings on 2026-01-24
+        {ranks}
+           1  Ann                2       0         56
+
+        Not counted, with no finish yet
+        Ended       Event
+        2026-01-22  Tilt
+        2026-01-24  League
+        2026-01-24  Weekend
+        """)
   })
 }
