@@ -15,6 +15,10 @@
    can still be booked on that protected rank.
 8. Every event that has ended by a date is either counted in that date's standings or listed as not
    counted, and never both.
+9. A championship's seats given, to play off and open add up to its `seats`. None is open while an
+   eligible player waits, and only a protected rank puts anyone ahead of a player with more points.
+10. One player's decline never leaves another worse off.
+11. No result from an event that ends after a championship's cutoff changes its list.
 
 ## Other rules that a user would notice
 
@@ -35,9 +39,10 @@
 - `fading` and `target` use only results that were in by their date. `entries` and `results` use
   the whole file, so for an event that's still to come they assume no other results before it.
 - `fading` leaves out a player whose total won't fall, as when only an uncounted result fades.
-- A protected rank is for entry only: the order of an entry list, the division and the invitation.
-  It earns no points, adds nothing to an event's value and moves nobody in the standings. The player
-  chooses when to use it, and the organizer records that on the event.
+- A protected rank is for entry only: the order of an entry list, the division, the invitation and a
+  championship's seats, where it takes a real one. It earns no points, adds nothing to an event's
+  value and moves nobody in the standings. The player chooses when to use it, and the organizer
+  records that on the event.
 - A player on a protected rank enters on the better of that and their own, and spends an entry
   either way. So does one who's listed for an event that hasn't been played.
 - An entry list goes by the ranks on its event's eve, and a protected entry is dated by the event's
@@ -51,10 +56,26 @@
 - An event with no finish is listed as not counted from its last day on, even if nobody has points.
   The list ends the standings, by last day and then by name, and the exit code is still 0.
 - An entry list says who's invited, but an uninvited player's result isn't refused.
+- A championship is an event with `qualifying`. Its list has everyone with points on the cutoff date
+  and everyone in its `protected`, whatever its own entrants and finish are.
+- The list goes by rank, or a better protected one, then by exact points, then by single results
+  after fading from the best down, counted or not, and then by `playoff`. Players who are still
+  level print by name, and a name never decides a seat.
+- A listed player is `declined`, or else `away` if absent on any of the event's days, or else has
+  `too few events`, unless they're in `protected`. The others take the seats in order. A level group
+  that doesn't fit in the seats that are left plays off, and level alternates share a number.
+- Events counts a player's finishes, paid or not, whose last days are from `since` through the cutoff.
+- A championship may have neither entrants nor a finish. Until it has, its protected players needn't
+  be entered, but are checked as entrants and spend an entry, seated or not. `results`, `entries`
+  and `target` refuse it, even once it's over, and so does the library's `value`.
+- Someone in `declined` or `playoff` who has no points or protected rank gets no row.
 - The whole file is refused if it has an unknown field, two events of one name, a player twice in
   an event, two spellings of a player's name, a player entered during an absence, two absences of a
   player with no day between them, an absence of someone who's in no event's finish or entrants, or
   a protected entry that the rules don't allow.
+- So is a file with someone twice in `declined` or `playoff`, or there but in no event's finish or
+  entrants. So is one with a championship's protected rank from an absence that began after the
+  cutoff, even if the player's own rank is better.
 - So are rules in which a worse place pays more, a fading step keeps no less than the one before,
   or a higher band adds less.
 - Two names are the same if they differ only in case, in how an accent was typed, in invisible marks,
