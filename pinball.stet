@@ -17,6 +17,8 @@ pub type Circuit = circuit.Circuit
 pub type History = history.History
 pub type Event = history.Event
 pub type Tie = history.Tie
+pub type Qualifying = history.Qualifying
+pub type EventCount = history.EventCount
 pub type Absence = history.Absence
 pub type Name = names.Name
 

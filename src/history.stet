@@ -2,7 +2,7 @@
 import json { Json }
 import time { Date }
 import ./names { Name, name_key, spelled_out }
-import ./rules { Rules }
+import ./rules { Count, Rules }
 
 // The events and absences can be in any order.
 pub data History { rules: Rules, events: List<Event>, absences: List<Absence> = [] }
@@ -16,9 +16,24 @@ pub data Event {
   entrants: List<Name> = [],
   finish: List<Tie> = [],      // from first place to last
   protected: List<Name> = [],  // those who entered on a protected rank
+  qualifying: Qualifying? = none,
 }
   where first_day <= last_day, "an event can't end before it begins",
-    entrants.is_empty() != finish.is_empty(), "an event needs entrants or a finish, but not both"
+    entrants.is_empty() != finish.is_empty(), "an event needs entrants or a finish, but not both",
+    qualifying is not some(terms) or terms.cutoff < first_day,
+    "the cutoff has to be before the event's first day"
+
+// How a championship's seats are filled, from the standings at the end of `cutoff`.
+pub data Qualifying {
+  cutoff: Date,
+  seats: Count,
+  min_events: EventCount = 0,
+  since: Date? = none,  // an event that ended before this doesn't count toward `min_events`
+  declined: List<Name> = [],
+  playoff: List<Name> = [],  // settles the order of players who are otherwise level
+} where since is not some(first) or first <= cutoff, "since can't be later than the cutoff"
+
+pub type EventCount = Int where it >= 0
 
 // Players who finished level. One who didn't tie is alone in the list.
 pub type Tie = List<Name> where not it.is_empty(), "needs at least one player"
@@ -28,6 +43,7 @@ pub data Absence { player: Name, first_day: Date, last_day: Date }
 
 pub History is Json
 pub Event is Json
+pub Qualifying is Json
 pub Absence is Json
 
 // A way in which a history contradicts itself.
@@ -40,6 +56,7 @@ pub type Problem =
   | entered_while_absent(event: Text, player: Text)
   | absences_meet(player: Text)
   | absent_but_in_no_event(player: Text)
+  | named_but_in_no_event(event: Text, player: Text)
 
 pub Problem is Shown {
   fn text(self) -> Text {
@@ -54,6 +71,8 @@ pub Problem is Shown {
       :entered_while_absent(event, player) => "{event}: {player} is on an approved absence"
       :absences_meet(player) => "two absences of {player} overlap or touch, so list them as one"
       :absent_but_in_no_event(player) => "{player} has an absence but is in no event"
+      :named_but_in_no_event(event, player) =>
+        "{event}: {player} is in declined or playoff, but is in no event"
     }
   }
 }
@@ -73,6 +92,8 @@ pub fn Event.players(self) -> List<Name> {
 
   if @is_played() { @finish.flat_map(tie => tie) } else { @entrants }
 }
+
+fn Qualifying.named_players(self) -> List<Name> { @declined + @playoff }
 
 // Everyone who's entered, or who finished.
 pub spec fn Event.field(self) -> [Name] { @entrants + @finish.flat_map(tie => tie) }
@@ -159,6 +180,7 @@ pub fn History.check(self) fails Problem {
   @check_spellings()
   @check_absences()
   @check_absent_players()
+  @check_qualifying()
 }
 
 fn Event.check_players(self) {
@@ -187,7 +209,10 @@ fn first_repeat(names: [Name]) -> Text? {
 // Two spellings that read alike would split one player's points in two.
 fn History.check_spellings(self) {
   var spellings = Map<Text, Text>()
-  for name in @events.flat_map(event => event.players()) + @absences.map(each => each.player) {
+  names = @events.flat_map(event => event.players())
+    + @absences.map(each => each.player)
+    + @events.flat_map(event => event.qualifying?.named_players() else [])
+  for name in names {
     first = spellings.get_or_insert(name_key(name), name)
     if first != name { fail Problem.two_spellings(first, name) }
   }
@@ -225,6 +250,23 @@ fn History.check_absent_players(self) {
   players = Set.of(@events.flat_map(event => event.players()))
   for absence in @absences {
     if not players.has(absence.player) { fail Problem.absent_but_in_no_event(absence.player) }
+  }
+}
+
+// A decline or a playoff under a misspelled name would give a seat to the wrong player.
+fn History.check_qualifying(self) {
+  if @events.all(event => event.qualifying is none) { return }
+
+  players = Set.of(@events.flat_map(event => event.players()))
+  for event in @events {
+    qualifying = event.qualifying else continue
+    if (first_repeat(qualifying.declined) else first_repeat(qualifying.playoff)) is some(player) {
+      fail Problem.repeated_player(event.name, player)
+    }
+
+    for player in qualifying.named_players() {
+      if not players.has(player) { fail Problem.named_but_in_no_event(event.name, player) }
+    }
   }
 }
 

@@ -90,3 +90,55 @@ test "an absent player has to be in some event's finish or entrants, on any date
     == "Anne has an absence but is in no event"
   expect verdict(events, [away("ann", 4, 19)]) == `"Ann" is also spelled "ann"`
 }
+
+fn with_qualifying(fields: Str) -> Text {
+  with_event(one_day + `, "entrants": ["Ann"], "qualifying": {` + fields + "}")
+}
+
+test "qualifying rules are read, and only need a cutoff and seats" {
+  least = `"cutoff": "2026-01-05", "seats": 1`
+  expect History.from_json(with_qualifying(least)).events[0].qualifying
+    == Qualifying { cutoff: day(4), seats: 1 }
+
+  rest = `, "min_events": 2, "since": "2026-01-05", "declined": ["Ann"], "playoff": ["Cy", "Bo"]`
+  expect History.from_json(with_qualifying(least + rest)).events[0].qualifying == Qualifying {
+    cutoff: day(4),
+    seats: 1,
+    min_events: 2,
+    since: day(4),
+    declined: ["Ann"],
+    playoff: ["Cy", "Bo"],
+  }
+}
+
+fn refused_at(fields: Str) -> Text {
+  _ = History.from_json(with_qualifying(fields)) catch e { return e.path }
+  "nowhere"
+}
+
+test refused_at {
+  `"cutoff": "2026-01-06", "seats": 1`                        => "events[0]"
+  `"cutoff": "2026-01-04", "seats": 1, "since": "2026-01-05"` => "events[0].qualifying"
+  `"cutoff": "2026-01-05"`                                    => "events[0].qualifying.seats"
+  `"cutoff": "2026-01-05", "seats": 0`                        => "events[0].qualifying.seats"
+  `"cutoff": "2026-01-05", "seats": 1, "min_events": -1`      => "events[0].qualifying.min_events"
+  `"cutoff": "2026-01-05", "seats": 1, "min_events": 0`       => "nowhere"
+  `"cutoff": "2026-01-05", "seats": 1, "decline": []`         => "events[0].qualifying.decline"
+}
+
+fn verdict_on_lists(declined: List<Name>, playoff: List<Name>) -> Text {
+  qualifying = Qualifying { cutoff: day(9), seats: 1, declined, playoff }
+  verdict([Event { ..upcoming("Finals", 20, "Cy"), qualifying }, played("Cup", 5, "Ann Bo")])
+}
+
+test "declined and playoff each name players of some event, once" {
+  expect verdict_on_lists(["Ann", "Cy"], ["Bo", "Cy", "Ann"]) == "accepted"
+  expect verdict_on_lists(["Ann", "Bo", "Ann"], []) == "Finals: Ann is listed twice"
+  expect verdict_on_lists([], ["Bo", "Bo"]) == "Finals: Bo is listed twice"
+  expect verdict_on_lists(["Anne"], [])
+    == "Finals: Anne is in declined or playoff, but is in no event"
+  expect verdict_on_lists([], ["Bo", "Di"])
+    == "Finals: Di is in declined or playoff, but is in no event"
+  expect verdict_on_lists(["ann"], []) == `"Ann" is also spelled "ann"`
+  expect verdict_on_lists([], ["Bo\u{a0}"]) == `"Bo" is also spelled "Bo<U+00A0>"`
+}
