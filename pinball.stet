@@ -58,4 +58,5 @@ pub type Problem = history.Problem
 pub type Refused = protection.Refused
 pub type Refusal = protection.Refusal
 pub type UnknownEvent = circuit.UnknownEvent
+pub type NoEntrants = circuit.NoEntrants
 pub type EventIsOver = target.EventIsOver

@@ -182,26 +182,39 @@ pub fn Circuit.event(self, name: Str) -> read Event fails UnknownEvent {
   @events.first_where(event => name_key(event.name) == key) else fail UnknownEvent { name }
 }
 
+pub data NoEntrants { name: Text }
+
+pub NoEntrants is Shown {
+  fn text(self) -> Text { "{@name} has no entrants yet" }
+}
+
+// Returns an event that has entrants or a finish, which a championship may not have yet.
+fn Circuit.entered_event(self, name: Str) -> read Event fails UnknownEvent | NoEntrants {
+  event = @event(name)
+  if not event.has_players() { fail NoEntrants { name: event.name } }
+  event
+}
+
 // `adds` is the player's part in the event's value, and `points` is what they won, before fading.
 pub data Payout { place: Rank, is_tied: Bool, player: Text, adds: Percent, points: Fraction }
 
 // Returns the percentage of its table that an event pays. If it's still to be played, that assumes
 // that its entrants all come, and have no more results before then.
-pub fn Circuit.value(self, event_name: Str) -> Nat fails UnknownEvent {
+pub fn Circuit.value(self, event_name: Str) -> Nat fails UnknownEvent | NoEntrants {
   claim if succeeds { result.value() == @ledger.value_of(@event(event_name)) }
 
-  @ledger.event_value(@event(event_name))
+  @ledger.event_value(@entered_event(event_name))
 }
 
 // Returns what each player won at an event, from first place to last.
-pub fn Circuit.payouts(self, event_name: Str) -> List<Payout> fails UnknownEvent {
+pub fn Circuit.payouts(self, event_name: Str) -> List<Payout> fails UnknownEvent | NoEntrants {
   claim if succeeds {
     event = @event(event_name)
     result.map(row => row.player) == event.finish.flat_map(tie => tie).map(name => Text(name))
       and every row in result { @is_payout_of(event, row) }
   }
 
-  event = @event(event_name)
+  event = @entered_event(event_name)
   var payouts = List<Payout>()
   for at, tie in event.finish {
     invariant payouts.size == event.finish[..at].sum(better => better.size)
@@ -276,7 +289,7 @@ pub data Entry { player: Text, rank: Rank?, is_protected: Bool, division: Text?,
 
 // Returns an event's players by their ranks on its eve, best first. One who uses a protected rank
 // gets the better of that and their own, and comes after anyone who holds the same rank outright.
-pub fn Circuit.entries(self, event_name: Str) -> List<Entry> fails UnknownEvent {
+pub fn Circuit.entries(self, event_name: Str) -> List<Entry> fails UnknownEvent | NoEntrants {
   claim if succeeds {
     event = @event(event_name)
     is_permutation(result.map(row => row.player), event.field().map(player => Text(player)))
@@ -308,7 +321,7 @@ pub fn Circuit.entries(self, event_name: Str) -> List<Entry> fails UnknownEvent 
     }
   }
 
-  event = @event(event_name)
+  event = @entered_event(event_name)
   own_ranks = ranks_on(@ledger, event.eve())
   entries = event.players().map(player => @entry(event, player, own_ranks.get(player)))
   prove entries.map(row => row.player) == event.field().map(player => Text(player))
@@ -366,11 +379,12 @@ pub fn Circuit.defenses(self, today: Date, last_day: Date) -> List<Defense> {
 }
 
 // Returns the finish that each of an event's players needs, to reach `today`'s invitation line.
-pub fn Circuit.chase(self, event_name: Str, today: Date) -> Chase fails UnknownEvent | EventIsOver {
+pub fn Circuit.chase(self, event_name: Str, today: Date) -> Chase
+    fails UnknownEvent | NoEntrants | EventIsOver {
   spec day = today.day_number()
   claim if succeeds {
     target.is_chase(result, @ledger.as_of(day), @event(event_name), day)
   }
 
-  target.chase(@ledger, @event(event_name), today)
+  target.chase(@ledger, @entered_event(event_name), today)
 }

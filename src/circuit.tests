@@ -1,5 +1,6 @@
+import ./history { Qualifying }
 import ./rules { Band }
-import ./samples { day, played, sample_history, upcoming }
+import ./samples { day, finals, played, sample_history, upcoming }
 
 fn Circuit.summary(self, on: Int) -> Text {
   @standings(day(on)).map(row => "{row.rank} {row.player} {row.points}").join(", ")
@@ -83,4 +84,14 @@ test "an extra result can only lower a total by changing someone else's finish o
   // Ann takes half of Bo's points, so he no longer adds to the second event. The owner accepts
   // this.
   expect after_rematch("Cy Bo=Ann") == "1 Ann 125, 2 Cy 100, 3 Bo 75"
+}
+
+test "a championship with no entrants has no value, payouts, entry list or targets" {
+  event = finals(20, Qualifying { cutoff: day(9), seats: 1 })
+  circuit = Circuit.replay(sample_history([played("Cup", 0, "Ann Bo"), event]))
+  expect circuit.value("finals") fails NoEntrants { name: "Finals" }
+  expect circuit.payouts("finals") fails NoEntrants { name: "Finals" }
+  expect circuit.entries("finals") fails NoEntrants { name: "Finals" }
+  expect circuit.chase("finals", day(each(10, 21))) fails NoEntrants { name: "Finals" }
+  expect circuit.not_counted(day(20)) == [event]
 }

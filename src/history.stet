@@ -7,7 +7,8 @@ import ./rules { Count, Rules }
 // The events and absences can be in any order.
 pub data History { rules: Rules, events: List<Event>, absences: List<Absence> = [] }
 
-// An event has `entrants` until it's been played, and a `finish` from then on.
+// An event has `entrants` until it's been played, and a `finish` from then on. One with
+// `qualifying` may have neither, while its seats are being filled.
 pub data Event {
   name: Name,
   table: Text,
@@ -19,7 +20,8 @@ pub data Event {
   qualifying: Qualifying? = none,
 }
   where first_day <= last_day, "an event can't end before it begins",
-    entrants.is_empty() != finish.is_empty(), "an event needs entrants or a finish, but not both",
+    entrants.is_empty() != finish.is_empty() or (entrants.is_empty() and qualifying is not none),
+    "an event needs entrants or a finish, but not both",
     qualifying is not some(terms) or terms.cutoff < first_day,
     "the cutoff has to be before the event's first day"
 
@@ -84,6 +86,8 @@ pub fn History.from_json(source: [u8]) -> History fails json.Error {
 
 pub fn Event.is_played(self) -> Bool { not @finish.is_empty() }
 
+pub fn Event.has_players(self) -> Bool { @is_played() or not @entrants.is_empty() }
+
 // Returns the number of the day before the event begins, whose rankings it goes by.
 pub fn Event.eve(self) -> Int { @first_day.day_number() - 1 }
 
@@ -91,6 +95,11 @@ pub fn Event.players(self) -> List<Name> {
   claim result == @field()
 
   if @is_played() { @finish.flat_map(tie => tie) } else { @entrants }
+}
+
+// Until a championship has entrants, its protected players are checked in their place.
+fn Event.expected_players(self) -> List<Name> {
+  if @has_players() { @players() } else { @protected }
 }
 
 fn Qualifying.named_players(self) -> List<Name> { @declined + @playoff }
@@ -186,7 +195,7 @@ pub fn History.check(self) fails Problem {
 fn Event.check_players(self) {
   claim if succeeds { @lists_players_once() }
 
-  players = @players()
+  players = @expected_players()
   if first_repeat(players) is some(player) { fail Problem.repeated_player(@name, player) }
   proof distinct_across_ties(@finish)
   if first_repeat(@protected) is some(player) { fail Problem.repeated_player(@name, player) }
@@ -209,7 +218,7 @@ fn first_repeat(names: [Name]) -> Text? {
 // Two spellings that read alike would split one player's points in two.
 fn History.check_spellings(self) {
   var spellings = Map<Text, Text>()
-  names = @events.flat_map(event => event.players())
+  names = @events.flat_map(event => event.expected_players())
     + @absences.map(each => each.player)
     + @events.flat_map(event => event.qualifying?.named_players() else [])
   for name in names {
@@ -232,7 +241,7 @@ fn History.check_absences(self) {
   }
 
   for event in @events {
-    for player in event.players() {
+    for player in event.expected_players() {
       absences = by_player.get(player) else continue
       if absences.any(
         each => each.first_day <= event.last_day and event.first_day <= each.last_day

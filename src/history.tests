@@ -1,4 +1,4 @@
-import ./samples { away, day, played, rules_json, sample_history, upcoming }
+import ./samples { away, day, finals, played, rules_json, sample_history, upcoming }
 
 fn with_event(fields: Str) -> Text {
   "\{\"rules\": {rules_json}, \"events\": [\{\"name\": \"Cup\", \"table\": \"open\", {fields}}]}"
@@ -141,4 +141,26 @@ test "declined and playoff each name players of some event, once" {
     == "Finals: Di is in declined or playoff, but is in no event"
   expect verdict_on_lists(["ann"], []) == `"Ann" is also spelled "ann"`
   expect verdict_on_lists([], ["Bo\u{a0}"]) == `"Bo" is also spelled "Bo<U+00A0>"`
+}
+
+test "an event with qualifying rules may have neither entrants nor a finish, but not both" {
+  fields = one_day + `, "qualifying": {"cutoff": "2026-01-05", "seats": 1}`
+  expect History.from_json(with_event(fields + each("", `, "finish": [["Ann"]]`))) succeeds
+  expect History.from_json(
+    with_event(fields + `, "finish": [["Ann"]], "entrants": ["Ann"]`)
+  ) fails json.Error { path: "events[0]", .. }
+}
+
+test "until a championship has entrants, its protected players are checked as entrants" {
+  cup = played("Cup", 5, "Ann Bo")
+  event = Event { ..finals(20, Qualifying { cutoff: day(9), seats: 1 }, ["Bo"]), last_day: day(21) }
+  expect verdict([cup, event], [away("Bo", 6, 19), away("Ann", 20, 21)]) == "accepted"
+  expect verdict([cup, event], [each(away("Bo", 6, 20), away("Bo", 21, 30))])
+    == "Finals: Bo is on an approved absence"
+  expect verdict([cup, Event { ..event, protected: ["Bo", "Bo"] }]) == "Finals: Bo is listed twice"
+  expect verdict([cup, Event { ..event, protected: ["BO"] }]) == `"Bo" is also spelled "BO"`
+  expect verdict([
+    cup,
+    each(Event { ..event, entrants: ["Ann"] }, Event { ..event, finish: [["Ann"]] }),
+  ]) == "Finals: Bo is protected but not entered"
 }

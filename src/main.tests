@@ -1,8 +1,8 @@
 // These tests run the real main on a simulated machine, whose date is 2027-03-01.
 import json
 import server/scenarios { CommandResult, run_command, write_file }
-import ./history { Absence, Event }
-import ./samples { away, day, played, protecting, upcoming }
+import ./history { Absence, Event, Qualifying }
+import ./samples { away, day, finals, played, protecting, upcoming }
 
 const example: Str = embed "../example/circuit.json"
 
@@ -300,5 +300,17 @@ test "a small circuit's standings are printed in full" with scenarios {
         2026-01-24  League
         2026-01-24  Weekend
         """)
+  })
+}
+
+test "the reports on an event's players refuse a championship with no entrants" with scenarios {
+  with_example(() => {
+    events: List<Event> = [
+      played("Opener", 1, "Ann Bo"),
+      finals(20, Qualifying { cutoff: day(9), seats: 1 }),
+    ]
+    report = each("results", "entries", "target")
+    expect run_small("{report} small.json Finals", events)
+      == refused(1, "Finals has no entrants yet")
   })
 }

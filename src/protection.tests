@@ -1,5 +1,6 @@
 import ./circuit { Circuit }
-import ./samples { away, day, played, protecting, sample_history, upcoming }
+import ./history { Qualifying }
+import ./samples { away, day, finals, played, protecting, sample_history, upcoming }
 
 // Ann and Bo are first and second on day 0, and have no points left by day 200.
 fn after_cup(later: List<Event>, absences: List<Absence>) -> Circuit {
@@ -135,4 +136,19 @@ test "a protected rank may be good for longer than the calendar" {
   var history = sample_history([played("Cup", 0, "Ann Bo")], [away("Bo", 10, 20)])
   history.rules.protection.within_days = Int.max_value()
   expect Circuit.replay(history).in_force(21) == "Bo at 2: 2 in {Int.max_value() - 1} days"
+}
+
+test "a championship with no entrants spends a protected entry as any event does" {
+  event = finals(30, Qualifying { cutoff: day(25), seats: 1, declined: ["Bo"] }, ["Bo"])
+  circuit = after_cup([event], [away("Bo", 10, 20)])
+  expect circuit.bookings(29) == "Bo: 1 of 2"
+  expect circuit.bookings(30) == "Bo: 0 of 1"
+  expect after_cup([event], []) fails Refused { player: "Bo", reason: :not_back, .. }
+
+  earlier = [21, 22].map(on => protecting("Bo", upcoming("Day {on}", on, "Bo")))
+  expect after_cup(earlier + [event], [away("Bo", 10, 20)]) fails Refused {
+    event: "Finals",
+    player: "Bo",
+    reason: :used_up,
+  }
 }

@@ -1,7 +1,7 @@
 // What several modules' tests share.
 import json
 import time { Date }
-import ./history { Absence, Event, History, Tie }
+import ./history { Absence, Event, History, Qualifying, Tie }
 import ./names { Name }
 import ./rules { Rules }
 
@@ -40,6 +40,18 @@ pub fn played(name: Name, on: Int, finish: Str) -> Event {
 pub fn upcoming(name: Name, on: Int, entrants: Str) -> Event {
   names = entrants.words().map(player => Name(player))
   Event { name, table: "open", first_day: day(on), last_day: day(on), entrants: names }
+}
+
+// A one-day championship that has no entrants yet.
+pub fn finals(on: Int, take qualifying: Qualifying, take protected: List<Name> = []) -> Event {
+  Event {
+    name: "Finals",
+    table: "open",
+    first_day: day(on),
+    last_day: day(on),
+    protected,
+    qualifying,
+  }
 }
 
 pub fn away(player: Name, from: Int, through: Int) -> Absence {
