@@ -26,6 +26,7 @@ pub table Refusal | message: Str {
   was_unranked    | "had no rank to protect"
   expired         | "has been back for too long to use a protected rank"
   used_up         | "has no protected entries left"
+  after_cutoff    | "has a protected rank from an absence that began after the cutoff"
 }
 
 pub fn Protection.new(take absence: Absence, rank: Rank?, limits: ProtectionRules) -> Protection {
@@ -161,6 +162,11 @@ fn Protections.enter(edit self, event: Event) fails Refused {
       else fail Refused { event: event.name, player, reason: :not_back }
     protection.enter(event.first_day) catch reason {
       fail Refused { event: event.name, player, reason }
+    }
+
+    // Such a rank could come from results that are too late to count for the seats.
+    if event.qualifying is some(qualifying) and protection.absence.first_day > qualifying.cutoff {
+      fail Refused { event: event.name, player, reason: :after_cutoff }
     }
   }
 }

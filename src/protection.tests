@@ -152,3 +152,16 @@ test "a championship with no entrants spends a protected entry as any event does
     reason: :used_up,
   }
 }
+
+test "a championship's protected rank comes from an absence that had begun by the cutoff" {
+  bare = finals(30, Qualifying { cutoff: day(10), seats: 1 }, ["Bo"])
+  event = each(bare, Event { ..bare, entrants: ["Bo"] }, Event { ..bare, finish: [["Bo"]] })
+  expect after_cup([event], [away("Bo", 10, 20), away("Bo", 31, 40), away("Ann", 11, 20)]) succeeds
+
+  late: List<Absence> = each([away("Bo", 11, 20)], [away("Bo", 2, 5), away("Bo", 11, 20)])
+  expect after_cup([event], late) fails Refused {
+    event: "Finals",
+    player: "Bo",
+    reason: :after_cutoff,
+  }
+}
