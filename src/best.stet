@@ -37,6 +37,24 @@ pub fn total(take worths: List<Nat>, count: Count) -> Nat {
   sum
 }
 
+// Returns the worths from the largest down.
+pub fn best_first(take worths: List<Nat>) -> List<Nat> {
+  worths.sort_with((a, b) => a.compare(b) > 0)
+  worths
+}
+
+// Returns -1, 0 or 1, as `a` is worse than, level with or better than `b`, by their best worths,
+// then their second best and so on. Both are best first, and a missing worth is 0.
+pub fn compare_singly(a: [Nat], b: [Nat]) -> Int {
+  zero = Nat.zero()
+  for at in 0..max(a.size, b.size) {
+    order = (a.get(at) else zero).compare(b.get(at) else zero)
+    if order != 0 { return order }
+  }
+
+  0
+}
+
 // One more result, however poor and wherever it comes in the list, never lowers the best sum.
 pub proof fn extra_worth_never_lowers(front: [Int], extra: Int, back: [Int], count: Int) {
   claim best_sum(front + [extra] + back, count) >= best_sum(front + back, count)

@@ -339,17 +339,12 @@ fn Circuit.entry(self, event: Event, player: Name, own_rank: Rank?) -> Entry {
     @is_entry_to(event, result)
   }
 
-  var rank = own_rank, is_protected = false
-  if event.protected.has(player) {
-    kept = @protections.latest(player, event.first_day)?.rank else panic("the replay allowed it")
-    is_protected = rank is not some(own) or kept < own
-    if is_protected { rank = kept }
-  }
-
+  kept = @protections.better_rank(event, player, own_rank)
+  rank = kept else own_rank
   Entry {
     player,
     rank,
-    is_protected,
+    is_protected: kept is not none,
     division: @ledger.rules.division(rank),
     is_invited: @ledger.rules.is_invited(rank),
   }

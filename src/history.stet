@@ -97,6 +97,10 @@ pub fn Event.players(self) -> List<Name> {
   if @is_played() { @finish.flat_map(tie => tie) } else { @entrants }
 }
 
+pub fn Absence.overlaps(self, event: Event) -> Bool {
+  @first_day <= event.last_day and event.first_day <= @last_day
+}
+
 // Until a championship has entrants, its protected players are checked in their place.
 fn Event.expected_players(self) -> List<Name> {
   if @has_players() { @players() } else { @protected }
@@ -243,9 +247,7 @@ fn History.check_absences(self) {
   for event in @events {
     for player in event.expected_players() {
       absences = by_player.get(player) else continue
-      if absences.any(
-        each => each.first_day <= event.last_day and event.first_day <= each.last_day
-      ) {
+      if absences.any(each => each.overlaps(event)) {
         fail Problem.entered_while_absent(event.name, player)
       }
     }

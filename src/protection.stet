@@ -129,6 +129,18 @@ pub fn Protections.latest(self, player: Str, date: Date) -> edit Protection? {
   (try @by_player.get(player)).last_where(each => each.absence.first_day <= date)
 }
 
+// Returns the protected rank that a player claims at an event, if it's better than their own.
+pub fn Protections.better_rank(self, event: Event, player: Str, own: Rank?) -> Rank? {
+  if not event.protected.any(name => name == player) { return none }
+  kept = @latest(player, event.first_day)?.rank else panic("the replay allowed it")
+  if own is not some(held) or kept < held { kept } else { none }
+}
+
+pub fn Protections.is_away(self, player: Str, event: Event) -> Bool {
+  own = @by_player.get(player) else return false
+  own.any(each => each.absence.overlaps(event))
+}
+
 pub data Refused { event: Text, player: Text, reason: Refusal }
 
 pub Refused is Shown {
