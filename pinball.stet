@@ -3,12 +3,14 @@
 pub module
 
 import ./src/circuit
+import ./src/contenders
 import ./src/fading
 import ./src/fraction
 import ./src/history
 import ./src/names
 import ./src/protection
 import ./src/rules
+import ./src/seats
 import ./src/target
 
 pub type Circuit = circuit.Circuit
@@ -51,6 +53,10 @@ pub type Fade = fading.Fade
 pub type Chase = target.Chase
 pub type Target = target.Target
 pub type Need = target.Need
+pub type Seating = seats.Seating
+pub type Candidate = seats.Candidate
+pub type Status = seats.Status
+pub type Obstacle = contenders.Obstacle
 pub type Fraction = fraction.Fraction
 
 // What the calls fail with.
@@ -59,4 +65,5 @@ pub type Refused = protection.Refused
 pub type Refusal = protection.Refusal
 pub type UnknownEvent = circuit.UnknownEvent
 pub type NoEntrants = circuit.NoEntrants
+pub type NoQualifying = circuit.NoQualifying
 pub type EventIsOver = target.EventIsOver

@@ -3,6 +3,7 @@ part guarantees, proofs/circuit
 
 import big { Nat }
 import time { Date }
+import ./contenders { contenders }
 import ./fading { Defense }
 import ./fraction { Fraction }
 import ./history { Absence, Event, History, Problem, are_of_players, keeps_results }
@@ -16,6 +17,7 @@ import ./protection {
 import ./ranking { more_points_rank_no_lower, rank_of, ranking_on, ranks_on, totals_of }
 import ./rules { Percent, Rank }
 import ./scale
+import ./seats { Seating }
 import ./target { Chase, EventIsOver }
 
 pub type Circuit {
@@ -382,4 +384,17 @@ pub fn Circuit.chase(self, event_name: Str, today: Date) -> Chase
   }
 
   target.chase(@ledger, @entered_event(event_name), today)
+}
+
+pub data NoQualifying { name: Text }
+
+pub NoQualifying is Shown {
+  fn text(self) -> Text { "{@name} has no qualifying rules" }
+}
+
+// Returns who gets a championship's seats, by the standings on its cutoff.
+pub fn Circuit.seats(self, event_name: Str) -> Seating fails UnknownEvent | NoQualifying {
+  event = @event(event_name)
+  qualifying = event.qualifying else fail NoQualifying { name: event.name }
+  seats.fill(contenders(@ledger, @protections, event, qualifying), qualifying)
 }
