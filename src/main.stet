@@ -19,6 +19,7 @@ type Command =
   | entries(file: cli.File, event: Text)  // print an event's players by the ranks they enter on
   | fading(file: cli.File, Window)  // print the points that are about to fade
   | target(file: cli.File, event: Text, When)  // print the finishes that reach the invitation line
+  | seats(file: cli.File, event: Text)  // print who gets a championship's seats
 
 data When {
   on: Date?,  // the day to report on, which is today if it's left out
@@ -57,6 +58,7 @@ fn answer(options: Options) -> Text {
       report.fading(load(file), today, last_day, style)
     }
     :target(file, event, when) => report.target(load(file), event, or_today(when.on), style)
+    :seats(file, event) => report.seats(load(file), event, style)
   }
 }
 

@@ -1,10 +1,12 @@
 // These tests run the real main on a simulated machine, whose date is 2027-03-01.
 import json
 import server/scenarios { CommandResult, run_command, write_file }
-import ./history { Absence, Event, Qualifying }
-import ./samples { away, day, finals, played, protecting, upcoming }
+import ./history { Absence, Event, History, Qualifying }
+import ./rules { FadeStep, FieldRules, Rules, Table }
+import ./samples { away, day, finals, played, protecting, sample_rules, upcoming }
 
 const example: Str = embed "../example/circuit.json"
+const finals_example: Str = embed "../example/finals.json"
 
 fn with_example(scene: fn()) {
   scenarios.run(main, autostart: false, files: [("c.json", example)], scene)
@@ -312,5 +314,191 @@ test "the reports on an event's players refuse a championship with no entrants" 
     report = each("results", "entries", "target")
     expect run_small("{report} small.json Finals", events)
       == refused(1, "Finals has no entrants yet")
+  })
+}
+
+test "a championship's seats are listed, and the standings stay as they were" with scenarios {
+  with_example(() => {
+    write_file("finals.json", finals_example)
+    expect run_command("seats finals.json Finals") == printed("""
+      Seats at Finals, by the standings on 2027-01-09
+      Rank  Player            Points  Events  Status
+         1  Ana               267.80       2  seat
+         1  Dara (protected)  125.45       1  seat
+         2  Eli               169.27       3  declined
+         3  Cleo              165.27       1  too few events
+         4  Ben               157.10       2  away
+         5  Finn              133.45       2  seat
+         7  Hana              119.72       2  alternate 1
+         8  Gus                72.25       2  alternate 2
+      Seats given: 3. To play off: 0. Open: 0.
+      """)
+    expect run_command("standings finals.json --on 2027-01-09") == printed("""
+      Standings on 2027-01-09
+      Rank  Player  Points  Division  Invited
+         1  Ana     267.80  A         yes
+         2  Eli     169.27  A         yes
+         3  Cleo    165.27  A         yes
+         4  Ben     157.10  A         yes
+         5  Finn    133.45  A         no
+         6  Dara    125.45  B         no
+         7  Hana    119.72  B         no
+         8  Gus      72.25  B         no
+
+      Protected ranks
+      Rank  Player  Entries left  Booked  Days left
+         1  Dara               1       1        140
+      """)
+    expect run_command(`seats finals.json "last ball"`)
+      == refused(1, "Last Ball has no qualifying rules")
+  })
+}
+
+// Every event pays just this table.
+fn plain_rules(best_results: Int, table: Table, fading: List<FadeStep> = []) -> Rules {
+  Rules {
+    ..sample_rules(),
+    best_results,
+    tables: Map.of_pairs([("open", table)]),
+    fading,
+    field: FieldRules { base_percent: 100, bands: [] },
+  }
+}
+
+fn run_seats(history: History, options: Str = "") -> CommandResult {
+  write_file("seats.json", json.encode(history))
+  run_command("seats seats.json Finals {options}")
+}
+
+// Ann, Bo and Cy are level on points, and so are Di and Ed. There's one seat.
+fn with_ties(change: fn(edit Qualifying)) -> History {
+  var qualifying = Qualifying { cutoff: day(364), seats: 1 }
+  change(edit qualifying)
+  History {
+    rules: plain_rules(2, [60, 40, 20]),
+    events: [
+      played("One", 334, "Ann Bo Cy"),
+      played("Two", 341, "Cy Bo Ann"),
+      played("Three", 348, "Ed=Di Flo Gil"),
+      finals(415, qualifying),
+    ],
+  }
+}
+
+test "level players play off for a seat, until the playoff is recorded" with scenarios {
+  with_example(() => {
+    expect run_seats(with_ties(_ => {})) == printed("""
+      Seats at Finals, by the standings on 2026-12-31
+      Rank  Player  Points  Events  Status
+         1  Ann      80.00       2  playoff
+         1  Cy       80.00       2  playoff
+         1  Bo       80.00       2  alternate 1
+         4  Di       50.00       1  alternate 2
+         4  Ed       50.00       1  alternate 2
+         6  Flo      20.00       1  alternate 4
+      Seats given: 0. To play off: 1. Open: 0.
+      """)
+    settled = with_ties(qualifying => {
+      qualifying.playoff = ["Bo", "Cy"]
+      qualifying.declined = ["Di"]
+    })
+
+    expect run_seats(settled) == printed("""
+      Seats at Finals, by the standings on 2026-12-31
+      Rank  Player  Points  Events  Status
+         1  Cy       80.00       2  seat
+         1  Ann      80.00       2  alternate 1
+         1  Bo       80.00       2  alternate 2
+         4  Di       50.00       1  declined
+         4  Ed       50.00       1  alternate 3
+         6  Flo      20.00       1  alternate 4
+      Seats given: 1. To play off: 0. Open: 0.
+      """)
+  })
+}
+
+test "a list of seats may have no rows" with scenarios {
+  with_example(() => {
+    expect run_seats(with_ties(qualifying => qualifying.cutoff = day(333))) == printed("""
+      Seats at Finals, by the standings on 2026-11-30
+      Rank  Player  Points  Events  Status
+      Seats given: 0. To play off: 0. Open: 1.
+      """)
+  })
+}
+
+test "a misspelled decline, or a protected rank that's too late, is refused" with scenarios {
+  with_example(() => {
+    expect run_seats(with_ties(qualifying => qualifying.declined = ["Anne"]))
+      == refused(1, "Finals: Anne is in declined or playoff, but is in no event")
+
+    var late = History { ..with_ties(_ => {}), absences: [away("Flo", 365, 395)] }
+    late.events[3].protected = ["Flo"]
+    expect run_seats(late)
+      == refused(1, "Finals: Flo has a protected rank from an absence that began after the cutoff")
+  })
+}
+
+test "seats are printed exactly, and end with the events that aren't counted" with scenarios {
+  with_example(() => {
+    qualifying = Qualifying { cutoff: day(364), seats: 2, min_events: 2, since: day(304) }
+    history = History {
+      rules: plain_rules(1, [100, 40, 20], [FadeStep { after_days: 100, percent: 50 }]),
+      events: [
+        played("One", 151, "Cy Ann"),
+        Event { ..played("Two", 303, "Ann=Bo=Cy Di"), last_day: day(304) },
+        played("Three", 364, "Di Bo Ed Ann Cy"),
+        Event { ..played("Late", 364, "Ed Cy"), last_day: day(365) },
+        upcoming("Lost", 353, "Ed Bo"),
+        Event { ..played("Finals", 415, "Ed Cy"), qualifying },
+      ],
+    }
+
+    expect run_seats(history, "--exact") == printed("""
+      Seats at Finals, by the standings on 2026-12-31
+      Rank  Player  Points  Events  Status
+         1  Di         100       2  seat
+         2  Cy      53 1/3       2  seat
+         2  Bo      53 1/3       2  alternate 1
+         2  Ann     53 1/3       2  alternate 2
+         5  Ed          20       1  too few events
+      Seats given: 2. To play off: 0. Open: 0.
+
+      Not counted, with no finish yet
+      Ended       Event
+      2026-12-20  Lost
+      """)
+  })
+}
+
+test "a protected player needs no points or events, and seats may stay open" with scenarios {
+  with_example(() => {
+    qualifying = Qualifying {
+      cutoff: day(364),
+      seats: 4,
+      min_events: 2,
+      since: day(181),
+      declined: ["Cy"],
+    }
+
+    history = History {
+      rules: plain_rules(2, [60, 40, 20], [FadeStep { after_days: 200, percent: 0 }]),
+      events: [
+        played("One", 9, "Ann Zed Bo"),
+        played("Two", 353, "Bo Cy Ann"),
+        finals(384, qualifying, ["Zed", "Bo"]),
+      ],
+      absences: [away("Zed", 31, 383), away("Bo", 31, 334), away("Cy", 384, 389)],
+    }
+
+    expect run_seats(history) == printed("""
+      Seats at Finals, by the standings on 2026-12-31
+      Rank  Player           Points  Events  Status
+         1  Bo                60.00       1  seat
+         2  Cy                40.00       1  declined
+         2  Zed (protected)    0.00       0  seat
+         3  Ann               20.00       1  too few events
+      Seats given: 2. To play off: 0. Open: 2.
+      """)
   })
 }

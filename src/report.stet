@@ -19,6 +19,10 @@ fn yes_or_no(answer: Bool) -> Text {
   if answer { "yes" } else { "no" }
 }
 
+fn marked(player: Str, is_protected: Bool) -> Text {
+  if is_protected { "{player} (protected)" } else { player }
+}
+
 pub fn standings(circuit: Circuit, date: Date, style: Style) -> Text {
   ranks(circuit, date, style) + protected_ranks(circuit, date) + not_counted(circuit, date)
 }
@@ -87,7 +91,7 @@ pub fn entries(circuit: Circuit, event_name: Str) -> Text {
   var rows: List<List<Text>> = [["Rank", "Player", "Division", "Invited"]]
   for row in circuit.entries(event_name) {
     rank = if row.rank is some(held) { "{held}" } else { "-" }
-    player = if row.is_protected { "{row.player} (protected)" } else { row.player }
+    player = marked(row.player, row.is_protected)
     rows.push([rank, player, row.division else "-", yes_or_no(row.is_invited)])
   }
 
@@ -153,4 +157,19 @@ pub fn target(circuit: Circuit, event_name: Str, today: Date, style: Style) -> T
     + "Invitation line on {today}: {line}\n"
     + format_table(rows, [:left, :right, :right])
     + "This assumes an untied finish, with every entrant there. The line may move.\n"
+}
+
+pub fn seats(circuit: Circuit, event_name: Str, style: Style) -> Text {
+  seating = circuit.seats(event_name)
+  name = printf.replace_control_chars(circuit.event(event_name).name)
+  var rows: List<List<Text>> = [["Rank", "Player", "Points", "Events", "Status"]]
+  for row in seating.candidates {
+    player = marked(row.player, row.is_protected)
+    rows.push(["{row.rank}", player, style.show(row.points), "{row.events}", "{row.status}"])
+  }
+
+  "Seats at {name}, by the standings on {seating.cutoff}\n"
+    + format_table(rows, [:right, :left, :right, :right])
+    + "Seats given: {seating.given}. To play off: {seating.to_play_off}. Open: {seating.open}.\n"
+    + not_counted(circuit, seating.cutoff)
 }

@@ -17,8 +17,10 @@ awk 'BEGIN {
       first = event * 7 + place
       printf ", [\"P%d\", \"P%d\", \"P%d\"]", first % 600, (first + 1) % 600, (first + 2) % 600
     }
-    print (event < 2399 ? "]}," : "]}")
+    print "]},"
   }
+  printf "{\"name\": \"Finals\", \"table\": \"open\", \"first_day\": \"2027-02-01\","
+  printf " \"last_day\": \"2027-02-01\", \"qualifying\": {\"cutoff\": \"2026-12-31\", \"seats\": 64}}"
   print "]}"
 }' > circuit.json
 
@@ -35,6 +37,7 @@ expect_line '^ +=2 +P0 +1% +43 1/3$' results circuit.json E0 --exact
 expect_line '^ +1 +Champ +- +yes$' entries circuit.json E2399
 expect_line '^ +1 +Champ +1500.00 +750.00 ' fading circuit.json --on 2026-12-31 --days 365
 expect_line '^Champ +1500.00 +1500.00 +none$' target circuit.json E2399 --on 2026-12-01
+expect_line '^ +1 +Champ +1500.00 +2400 +seat$' seats circuit.json Finals
 
 # A report that can't be written isn't a success.
 if [ -w /dev/full ]; then
