@@ -1,12 +1,15 @@
 // A slow model, which works everything out afresh from the words of SPEC.md and NOTES.md. It shares
 // the library's records, and none of its rules.
 import ./circuit { Entry, Payout, ProtectedRank, Standing }
+import ./contenders { Obstacle }
 import ./fading { Fade }
 import ./fraction { Fraction }
-import ./history { Absence, Event, History }
+import ./history { Absence, Event, History, Qualifying }
+import ./names { Name }
 import ./rules { Rank }
 import ./samples { day, day_of }
 import ./scale { nat }
+import ./seats { Candidate, Seating, Status }
 import ./sketches { Player }
 
 // Amounts are in parts of a point so small that no division leaves a remainder: a tie of up to
@@ -118,7 +121,7 @@ pub fn not_counted(history: History, on: Int) -> List<Event> {
   var found = List<Event>()
   for ended in 0..=on {
     for event in history.events.sorted_by(each => each.name[..]) {
-      if day_of(event.last_day) == ended and not event.entrants.is_empty() { found.push(event) }
+      if day_of(event.last_day) == ended and event.finish.is_empty() { found.push(event) }
     }
   }
 
@@ -186,6 +189,8 @@ pub fn first_refused(history: History) -> (Int, Text)? {
   for at, event in history.events {
     for player in event.protected {
       if protected_rank(history, player, day_of(event.first_day)) is none { return (at, player) }
+      began = absence_by(history, player, day_of(event.first_day))?.first_day else continue
+      if event.qualifying is some(qualifying) and began > qualifying.cutoff { return (at, player) }
     }
   }
 
@@ -213,4 +218,89 @@ pub fn entries(history: History, event: Event) -> List<Entry> {
   })
 
   rows.sorted_by(row => 2 * (row.rank else 99) + Int(row.is_protected))
+}
+
+// One player on a championship's list. A lower `order` comes first, and equal ones are level.
+data Listed { row: Candidate, order: List<Int> }
+
+// Returns a player's row, with the status `seat` if they're eligible.
+fn listed(history: History, event: Event, qualifying: Qualifying, player: Name) -> Listed? {
+  on = day_of(qualifying.cutoff)
+  own = rank(history, player, on)
+  var ranks = List<Int>()
+  if own is some(held) { ranks.push(held) }
+  if event.protected.has(player) {
+    kept = protected_rank(history, player, day_of(event.first_day)) else panic("it was allowed")
+    ranks.push(kept.rank)
+  }
+
+  best = try ranks.min()
+  events = history.events.count(each => {
+    each.finish.any(tie => tie.has(player))
+      and (qualifying.since else day(-99)) <= each.last_day <= qualifying.cutoff
+  })
+
+  var obstacles = List<Obstacle>()
+  if qualifying.declined.has(player) { obstacles.push(:declined) }
+  for each_day in day_of(event.first_day)..=day_of(event.last_day) {
+    if absence_by(history, player, each_day) is some(absence)
+        and day(each_day) <= absence.last_day {
+      obstacles.push(:away)
+    }
+  }
+
+  if events < qualifying.min_events and not event.protected.has(player) {
+    obstacles.push(:too_few_events)
+  }
+
+  points = total(history, player, on)
+  Listed {
+    row: Candidate {
+      rank: best,
+      player,
+      is_protected: best != own,
+      points: fraction(points),
+      events,
+      status: if obstacles.first() is some(first) { :ineligible(first) } else { :seat },
+    },
+    order: [best, -points]
+      + history.events.map(each => -worth(history, each, player, on)).sorted()
+      + [qualifying.playoff.find(player) else 99],
+  }
+}
+
+// Walks down the list, a level group at a time.
+pub fn seating(history: History, event: Event) -> Seating {
+  qualifying = event.qualifying else panic("it's a championship")
+  all = Player.all.filter_map(player => listed(history, event, qualifying, player.name))
+  var found = Seating {
+    cutoff: qualifying.cutoff,
+    candidates: [],
+    given: 0,
+    to_play_off: 0,
+    open: qualifying.seats,
+  }
+
+  var alternates = 0
+  for _, group in all.sorted_by(each => each.order[..]).group_by(each => each.order) {
+    eligible = group.count(each => each.row.status == :seat)
+    var status = Status.seat
+    if eligible <= found.open {
+      found.given += eligible
+      found.open -= eligible
+    } else if found.open > 0 {
+      status = :playoff
+      found.to_play_off = replace(edit found.open, 0)
+    } else {
+      status = :alternate(alternates + 1)
+      alternates += eligible
+    }
+
+    for each in group {
+      is_eligible = each.row.status == :seat
+      found.candidates.push(if is_eligible { Candidate { ..each.row, status } } else { each.row })
+    }
+  }
+
+  found
 }

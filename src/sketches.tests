@@ -1,9 +1,9 @@
 // Seasons for tests to generate. Each is a sketch in a few small numbers, which becomes a History.
-import ./history { Absence, Event, History, Tie }
+import ./history { Absence, Event, History, Qualifying, Tie }
 import ./model
 import ./names { Name }
 import ./rules { Band, Division, FadePercent, FadeStep, FieldRules, Points, ProtectionRules, Rules }
-import ./samples { away, day, day_of, sample_rules }
+import ./samples { away, day, day_of, finals, sample_rules }
 
 // With few players and days, events often overlap, share players and fall on a fading step.
 pub type Player = ann | bo | cy | di | ed
@@ -83,8 +83,9 @@ pub fn Sketch.event(self, name: Name) -> Event {
 }
 
 // Returns the season with only the protected entries that the model allows.
-pub fn Season.history(self) -> History {
-  var history = @wishful_history()
+pub fn Season.history(self) -> History { without_refused(@wishful_history()) }
+
+pub fn without_refused(take history: History) -> History {
   while model.first_refused(history) is some((at, player)) {
     history.events[at].protected.retain(name => name != player)
   }
@@ -107,6 +108,56 @@ pub fn Season.wishful_history(self) -> History {
   events = events.filter_map(event => without_absent(event, absences))
   if @unplayed is some(at) and at < events.size { events[at] = as_planned(events[at]) }
   without_stray_absences(History { rules: @rules(), events, absences })
+}
+
+// A championship with no entrants. Its cutoff is near the end of one of the season's events, so
+// that there are often points, and later results too.
+pub data Championship {
+  after: Day,
+  cutoff_wait: Entries,
+  start_wait: Window,
+  days: Few,
+  seats: Few,
+  min_events: Entries,
+  since_days_back: Day?,
+  declined: Short<Player>,
+  playoff: Short<Player>,
+  unprotected: Short<Player>,  // everyone else who has had an absence claims a protected rank
+}
+
+// Returns the history with "Finals" as its last event, whose protected entries may break the rules.
+pub fn Championship.added_to(self, history: History) -> History {
+  ended = history.events.get(@after % max(history.events.size, 1))?.last_day else day(0)
+  cutoff = day_of(ended) + @cutoff_wait
+  first = cutoff + @start_wait
+  qualifying = Qualifying {
+    cutoff: day(cutoff),
+    seats: @seats,
+    min_events: @min_events,
+    since: @since_days_back.map(back => day(cutoff - back)),
+    declined: known_names(history, @declined),
+    playoff: known_names(history, @playoff),
+  }
+
+  var event = Event { ..finals(first, qualifying), last_day: day(first + @days - 1) }
+  for absence in history.absences {
+    if not is_absent(absence.player, event, history.absences)
+        and not @unprotected.any(player => player.name == absence.player) {
+      event.protected.push_unique(absence.player)
+    }
+  }
+
+  History { ..history, events: history.events + [event] }
+}
+
+// Returns the names of those players who are in an event, once each.
+fn known_names(history: History, players: [Player]) -> List<Name> {
+  var names = List<Name>()
+  for player in players {
+    if model.is_in_an_event(history, player.name) { names.push_unique(player.name) }
+  }
+
+  names
 }
 
 // Leaves out the absences of those who are in no event.

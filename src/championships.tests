@@ -1,0 +1,91 @@
+// Tests of generated seasons that have a championship: against the slow model, and against the
+// rules in NOTES.md.
+import ./circuit { Circuit }
+import ./history { Event, History }
+import ./model
+import ./names { Name }
+import ./protection
+import ./samples { day }
+import ./seats { Seating, Status }
+import ./sketches { Championship, Season, as_planned, last_day, without_refused }
+
+fn with_finals(season: Season, championship: Championship) -> History {
+  without_refused(championship.added_to(season.history()))
+}
+
+fn History.finals(self) -> read Event { @events[@events.size - 1] }
+
+fn History.seating(self) -> Seating { Circuit.replay(self).seats("Finals") }
+
+test "the seats match the model" (season: Season, championship: Championship) {
+  history = with_finals(season, championship)
+  expect history.seating() == model.seating(history, history.finals())
+}
+
+test "a championship is refused just if the model refuses a protected entry" (
+  season: Season,
+  championship: Championship,
+) {
+  history = championship.added_to(season.history())
+  if model.first_refused(history) is none {
+    expect Circuit.replay(history) succeeds
+  } else {
+    expect Circuit.replay(history) fails protection.Refused { .. }
+  }
+}
+
+test "a championship books entries and may go uncounted, but changes no standings" (
+  season: Season,
+  championship: Championship,
+) {
+  history = with_finals(season, championship)
+  circuit = Circuit.replay(history)
+  without = Circuit.replay(season.history())
+  for on in 0..=last_day {
+    expect circuit.standings(day(on)) == without.standings(day(on))
+    expect circuit.protected_ranks(day(on)) == model.protected_ranks(history, on)
+    expect circuit.not_counted(day(on)) == model.not_counted(history, on)
+  }
+}
+
+// A lower number is better.
+fn prospects(status: Status) -> Int {
+  match status {
+    :seat => -1
+    :playoff => 0
+    :alternate(number) => number
+    :ineligible(_) => 99
+  }
+}
+
+test "one player's decline leaves nobody else worse off" (
+  season: Season,
+  championship: Championship,
+) {
+  history = with_finals(season, championship)
+  before = history.seating().candidates
+  for decliner in before {
+    var changed = copy history
+    edit qualifying = changed.events[history.events.size - 1].qualifying else panic("it's drawn")
+    qualifying.declined.push_unique(Name(decliner.player))
+    after = changed.seating().candidates
+    expect after.map(row => row.player) == before.map(row => row.player)
+    for at, was in before {
+      expect was == decliner or prospects(after[at].status) <= prospects(was.status)
+    }
+  }
+}
+
+test "results from after the cutoff don't change the list" (
+  season: Season,
+  championship: Championship,
+) {
+  history = with_finals(season, championship)
+  seating = history.seating()
+  events = history.events.map(event => {
+    if event.last_day <= seating.cutoff or event.name == "Finals" { return event }
+    Event { ..as_planned(event), protected: [] }
+  })
+
+  expect History { ..history, events }.seating() == seating
+}
