@@ -192,6 +192,8 @@ pub NoEntrants is Shown {
 
 // Returns an event that has entrants or a finish, which a championship may not have yet.
 fn Circuit.entered_event(self, name: Str) -> read Event fails UnknownEvent | NoEntrants {
+  claim if succeeds { result == @event(name) and result.field().size > 0 }
+
   event = @event(name)
   if not event.has_players() { fail NoEntrants { name: event.name } }
   event

@@ -151,7 +151,7 @@ pub Refused is Shown {
 fn Protections.enter(edit self, event: Event) fails Refused {
   proved require event.lists_players_once()
 
-  claim succeeds == every player in event.protected { (old self).accepts(player, event.first_day) }
+  claim succeeds == every player in event.protected { (old self).accepts(player, event) }
   claim if succeeds {
     every player: Text {
       is_after_entry((old self).of(player), @of(player), event.protects(player), event.first_day)
@@ -159,7 +159,7 @@ fn Protections.enter(edit self, event: Event) fails Refused {
   }
 
   for at, player in event.protected {
-    invariant every done in event.protected[..at] { (old self).accepts(done, event.first_day) }
+    invariant every done in event.protected[..at] { (old self).accepts(done, event) }
     invariant every other: Text {
       is_after_entry(
         (old self).of(other),
@@ -206,8 +206,13 @@ pub spec fn entries_on(events: [Event], player: Str, own: [Absence], at: Int) ->
     .map(event => event.first_day)
 }
 
-// Each protected entry comes soon after the player's latest absence, which had a rank to protect
-// and isn't used too often.
+// The event has no cutoff, or the absence had begun by then.
+pub spec fn meets_cutoff(absence: Absence, event: Event) -> Bool {
+  event.qualifying is not some(qualifying) or absence.first_day <= qualifying.cutoff
+}
+
+// Each protected entry comes soon after the player's latest absence, which had a rank to protect,
+// began by any cutoff and isn't used too often.
 pub spec fn are_allowed(ledger: Ledger, absences: [Absence], events: [Event]) -> Bool {
   limits = ledger.rules.protection
   every event in events {
@@ -215,6 +220,7 @@ pub spec fn are_allowed(ledger: Ledger, absences: [Absence], events: [Event]) ->
       own = absences_of(absences, player)
       latest_of(own, event.first_day) is some(at)
         and kept_rank(ledger, own[at]) is not none
+        and meets_cutoff(own[at], event)
         and 1 <= event.first_day.day_number() - own[at].last_day.day_number() <= limits.within_days
         and entries_on(events, player, own, at).size <= limits.entries
     }

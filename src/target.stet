@@ -76,7 +76,7 @@ fn untied_awards(known: Ledger, event: Event, value: Nat, places: Size) -> List<
 }
 
 fn target(known: Ledger, event: Event, player: Str, awards: [Nat], goal: Nat) -> Target {
-  proved require awards.size == event.field().size
+  proved require awards.size == event.field().size > 0
   proved require every ahead, award in awards {
     award.value() == untied_award(known, event, ahead + 1)
   }

@@ -1,9 +1,11 @@
 part of protection
 
-spec fn Protections.accepts(self, player: Str, date: Date) -> Bool {
+spec fn Protections.accepts(self, player: Str, event: Event) -> Bool {
   own = @of(player)
+  date = event.first_day
   latest_of(own.map(each => each.absence), date) is some(at)
     and own[at].rank is not none
+    and meets_cutoff(own[at].absence, event)
     and 1 <= date.day_number() - own[at].absence.last_day.day_number() <= own[at].limits.within_days
     and own[at].entered.size < own[at].limits.entries
 }
@@ -30,13 +32,11 @@ proof fn next_event_is_allowed(
 ) {
   require 0 <= next < events.size, before.is_replay_of(ledger, absences, events[..next])
   claim if are_allowed(ledger, absences, events) {
-    every player in events[next].protected { before.accepts(player, events[next].first_day) }
+    every player in events[next].protected { before.accepts(player, events[next]) }
   }
 
   if are_allowed(ledger, absences, events) {
-    prove every player in events[next].protected {
-      before.accepts(player, events[next].first_day)
-    } by {
+    prove every player in events[next].protected { before.accepts(player, events[next]) } by {
       spec own = absences_of(absences, player)
       if latest_of(own, events[next].first_day) is some(at) {
         prove entries_on(events, player, own, at).size
@@ -55,7 +55,7 @@ proof fn entering_keeps_replay(
   next: Event,
 ) {
   require before.is_replay_of(ledger, absences, done), are_allowed(ledger, absences, done)
-  require every player in next.protected { before.accepts(player, next.first_day) }
+  require every player in next.protected { before.accepts(player, next) }
   require every player: Text {
     is_after_entry(before.of(player), after.of(player), next.protects(player), next.first_day)
   }
@@ -65,7 +65,7 @@ proof fn entering_keeps_replay(
 }
 
 // Each event protects just this player, in the days allowed after the absence that's their latest
-// on `date`, and before any other.
+// on `date`, and before any other. None has a cutoff before that absence.
 pub spec fn are_entries_in_time(
   events: [Event],
   player: Str,
@@ -78,6 +78,7 @@ pub spec fn are_entries_in_time(
     event.protected.size == 1
       and event.protects(player)
       and latest_of(own, event.first_day) == at
+      and meets_cutoff(own[at], event)
       and 1 <= event.first_day.day_number() - own[at].last_day.day_number() <= within_days
   }
 }
