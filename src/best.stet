@@ -39,16 +39,47 @@ pub fn total(take worths: List<Nat>, count: Count) -> Nat {
 
 // Returns the worths from the largest down.
 pub fn best_first(take worths: List<Nat>) -> List<Nat> {
+  spec values = (old worths).map(each => each.value())
+  claim result.map(each => each.value()) == singles(values)
+
   worths.sort_with((a, b) => a.compare(b) > 0)
+  spec sorted = worths.map(each => each.value())
+  proof permutation_map(worths, old worths, each => each.value())
+  proof sorted_are_singles(sorted, values)
   worths
+}
+
+// The best worth, the second best and so on: what each adds to the sum of those before it.
+pub spec fn singles(worths: [Int]) -> [Int] {
+  range_list(0, worths.size).map(at => best_sum(worths, at + 1) - best_sum(worths, at))
+}
+
+pub spec fn single(singles: [Int], at: Int) -> Int { singles.get(at) else 0 }
+
+pub spec fn beats_at(a: [Int], b: [Int], at: Int) -> Bool {
+  single(a, at) > single(b, at)
+    and every earlier in 0..at { single(a, earlier) == single(b, earlier) }
+}
+
+// Where the two lists first differ, `a` has more.
+pub spec fn beats_singly(a: [Int], b: [Int]) -> Bool {
+  any at: Int { beats_at(a, b, at) }
 }
 
 // Returns -1, 0 or 1, as `a` is worse than, level with or better than `b`, by their best worths,
 // then their second best and so on. Both are best first, and a missing worth is 0.
 pub fn compare_singly(a: [Nat], b: [Nat]) -> Int {
+  spec ours = a.map(each => each.value())
+  spec theirs = b.map(each => each.value())
+  claim (result > 0) == beats_singly(ours, theirs), (result < 0) == beats_singly(theirs, ours)
+
   zero = Nat.zero()
   for at in 0..max(a.size, b.size) {
+    invariant every earlier in 0..at { single(ours, earlier) == single(theirs, earlier) }
+
     order = (a.get(at) else zero).compare(b.get(at) else zero)
+    prove (order > 0) == beats_at(ours, theirs, at), (order < 0) == beats_at(theirs, ours, at)
+    proof singly_is_one_way(ours, theirs)
     if order != 0 { return order }
   }
 
@@ -97,5 +128,55 @@ proof fn best_meets_ceiling(worths: [Int], count: Int, bar: Int) {
   if count > 0 and worths.size > 0 {
     best_meets_ceiling(worths[..worths.size - 1], count, bar)
     best_meets_ceiling(worths[..worths.size - 1], count - 1, bar)
+  }
+}
+
+proof fn sorted_are_singles(sorted: [Int], worths: [Int]) {
+  require is_permutation(sorted, worths), every worth in sorted { worth >= 0 }
+  require every later in 0..sorted.size {
+    every earlier in 0..later { sorted[earlier] >= sorted[later] }
+  }
+
+  claim sorted == singles(worths)
+
+  prove every count in 0..=sorted.size { best_sum(worths, count) == sorted[..count].sum() } by {
+    if count > 0 {
+      spec bar = sorted[count - 1]
+      first_meet_ceiling(sorted, count, bar)
+      prove ceiling(sorted, count, bar) == ceiling(worths, count, bar), is_cut(worths, count, bar)
+      best_meets_ceiling(worths, count, bar)
+    }
+  }
+
+  prove every at in 0..sorted.size {
+    sorted[at] == best_sum(worths, at + 1) - best_sum(worths, at)
+  } by {
+    prove sorted[..at + 1].sum() == sorted[..at].sum() + sorted[at]
+  }
+}
+
+pub proof fn singly_is_one_way(a: [Int], b: [Int]) {
+  claim not (beats_singly(a, b) and beats_singly(b, a))
+}
+
+pub proof fn singly_is_an_order(a: [Int], b: [Int], c: [Int]) {
+  claim if beats_singly(a, c) { beats_singly(a, b) or beats_singly(b, c) }
+
+  prove every at: Int {
+    if beats_at(a, c, at) { beats_singly(a, b) or beats_singly(b, c) }
+  } by {
+    if range_list(0, at + 1).find_where(i => single(a, i) != single(b, i)) is some(first) {
+      prove every earlier in 0..first { single(a, earlier) == single(b, earlier) } by {
+        prove range_list(0, at + 1)[earlier] == earlier
+      }
+
+      prove beats_at(a, b, first) or beats_at(b, c, first)
+    } else {
+      prove every earlier in 0..at + 1 { single(a, earlier) == single(b, earlier) } by {
+        prove range_list(0, at + 1)[earlier] == earlier
+      }
+
+      prove beats_at(b, c, at)
+    }
   }
 }

@@ -3,10 +3,10 @@ part guarantees, proofs/circuit
 
 import big { Nat }
 import time { Date }
-import ./contenders { contenders }
+import ./contenders { Contender, Contest, contenders }
 import ./fading { Defense }
 import ./fraction { Fraction }
-import ./history { Absence, Event, History, Problem, are_of_players, keeps_results }
+import ./history { Absence, Event, History, Problem, Qualifying, are_of_players, keeps_results }
 import ./ledger { Ledger, finishers_are_counted, named_win_is_due, win_of }
 import ./names { Name, name_key }
 import ./proofs/extra_results
@@ -17,7 +17,7 @@ import ./protection {
 import ./ranking { more_points_rank_no_lower, rank_of, ranking_on, ranks_on, totals_of }
 import ./rules { Percent, Rank }
 import ./scale
-import ./seats { Seating }
+import ./seats { Candidate, Seating, are_rows_of, is_seating_of }
 import ./target { Chase, EventIsOver }
 
 pub type Circuit {
@@ -396,7 +396,33 @@ pub NoQualifying is Shown {
 
 // Returns who gets a championship's seats, by the standings on its cutoff.
 pub fn Circuit.seats(self, event_name: Str) -> Seating fails UnknownEvent | NoQualifying {
+  claim if succeeds {
+    event = @event(event_name)
+    event.qualifying is some(qualifying)
+      and result.cutoff == qualifying.cutoff
+      and is_seating_of(result, @contest(event, qualifying))
+      and result.accounts_for(qualifying.seats)
+      and every player in event.protected { result.candidates.any(row => row.player == player) }
+  }
+
+  // Only a protected rank puts anyone ahead of a player with more points.
+  claim if succeeds {
+    every later, behind in result.candidates {
+      every ahead in result.candidates[..later] {
+        ahead.is_protected or ahead.points.is_at_least(behind.points)
+      }
+    }
+  }
+
   event = @event(event_name)
   qualifying = event.qualifying else fail NoQualifying { name: event.name }
-  seats.fill(contenders(@ledger, @protections, event, qualifying), qualifying)
+  listed = contenders(@ledger, @protections, event, qualifying, @absences)
+  seating = seats.fill(listed, qualifying)
+  proof protected_are_listed(self, event, qualifying, listed, seating.candidates)
+  proof points_decide_the_rest(@contest(event, qualifying), listed, seating.candidates)
+  seating
+}
+
+spec fn Circuit.contest(self, event: Event, qualifying: Qualifying) -> Contest {
+  Contest { ledger: @ledger, absences: @absences, event, qualifying }
 }

@@ -13,7 +13,8 @@ fn listed(
   var rules = sample_rules()
   rules.field.bands = []
   ledger = Ledger.replay(rules, events + [event])
-  contenders(ledger, Protections.replay(ledger, absences, events + [event]), event, qualifying)
+  protections = Protections.replay(ledger, absences, events + [event])
+  contenders(ledger, protections, event, qualifying, proof_only(absences))
 }
 
 fn order(rows: [Contender]) -> Text { rows.map(row => "{row.place} {row.player}").join(", ") }

@@ -137,6 +137,10 @@ pub fn Protections.better_rank(self, event: Event, player: Str, own: Rank?) -> R
 }
 
 pub fn Protections.is_away(self, player: Str, event: Event) -> Bool {
+  claim result == @of(player)
+    .map(each => each.absence)
+    .any(each => each.first_day <= event.last_day and event.first_day <= each.last_day)
+
   own = @by_player.get(player) else return false
   own.any(each => each.absence.overlaps(event))
 }
@@ -239,6 +243,14 @@ pub spec fn Protections.is_replay_of(
     @of(player).map(each => each.absence) == own and every at, each in @of(player) {
       each.is_granted_by(ledger) and each.entered == entries_on(events, player, own, at)
     }
+  }
+}
+
+// Each absence has one protection, with the rank that it protects.
+pub spec fn Protections.are_granted_for(self, ledger: Ledger, absences: [Absence]) -> Bool {
+  every player: Text {
+    @of(player).map(each => each.absence) == absences_of(absences, player)
+      and every each in @of(player) { each.is_granted_by(ledger) }
   }
 }
 

@@ -89,3 +89,61 @@ proof fn compare_on_one_scale(
   require on.is_exactly(a, a_ticks), on.is_exactly(b, b_ticks)
   claim a.is_at_least(b) == (a_ticks >= b_ticks)
 }
+
+proof fn protected_are_listed(
+  circuit: Circuit,
+  event: Event,
+  qualifying: Qualifying,
+  listed: [Contender],
+  rows: [Candidate],
+) {
+  spec contest = circuit.contest(event, qualifying)
+
+  require circuit.events.has(event),
+    contest.lists(listed),
+    are_rows_of(rows, listed, qualifying.seats)
+
+  claim every player in event.protected { rows.any(row => row.player == player) }
+
+  prove rows.map(row => row.player) == listed.map(row => row.player)
+  prove every player in event.protected { rows.map(row => row.player).has(player) } by {
+    prove event.protects(player)
+    prove contest.rank(player) is not none
+  }
+}
+
+proof fn points_decide_the_rest(contest: Contest, listed: [Contender], rows: [Candidate]) {
+  require contest.lists(listed), are_rows_of(rows, listed, contest.qualifying.seats)
+  claim every later, behind in rows {
+    every ahead in rows[..later] {
+      ahead.is_protected or ahead.points.is_at_least(behind.points)
+    }
+  }
+
+  prove every later in 0..listed.size {
+    every earlier in 0..later {
+      listed[earlier].is_protected or listed[earlier].points.is_at_least(listed[later].points)
+    }
+  } by {
+    spec (a, b) = (listed[earlier], listed[later])
+    spec (a_ticks, b_ticks) = (
+      contest.ledger.ticks_of(a.player, contest.day()),
+      contest.ledger.ticks_of(b.player, contest.day()),
+    )
+    prove contest.is_row(a),
+      contest.is_row(b),
+      not contest.key(b.player).precedes(contest.key(a.player))
+    more_points_come_first(contest, b.player, a.player)
+    compare_on_one_scale(contest.ledger.scale, a.points, a_ticks, b.points, b_ticks)
+  }
+}
+
+proof fn more_points_come_first(contest: Contest, a: Text, b: Text) {
+  claim if contest.ledger.ticks_of(a, contest.day()) > contest.ledger.ticks_of(b, contest.day())
+      and contest.rank(b) is not none
+      and contest.better_rank(b) is none {
+    contest.key(a).precedes(contest.key(b))
+  }
+
+  more_points_rank_no_lower(contest.ledger, contest.day())
+}
