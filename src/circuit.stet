@@ -9,7 +9,9 @@ import ./fraction { Fraction }
 import ./history { Absence, Event, History, Problem, Qualifying, are_of_players, keeps_results }
 import ./ledger { Ledger, finishers_are_counted, named_win_is_due, win_of }
 import ./names { Name, name_key }
+import ./proofs/by_the_cutoff
 import ./proofs/extra_results
+import ./proofs/fewer_rivals
 import ./proofs/played_out
 import ./protection {
   Protections, Refused, absences_of, are_allowed, entries_on, kept_rank, latest_of,

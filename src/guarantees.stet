@@ -195,3 +195,74 @@ pub proof fn target_comes_true(
     )
   }
 }
+
+// The two circuits have the same rules and absences, and the same results by a championship's
+// cutoff. It has the same days, protected players and qualifying rules in both, apart from who has
+// declined.
+spec fn agree_by_cutoff(a: Circuit, ours: Contest, b: Circuit, theirs: Contest) -> Bool {
+  identical(a.ledger.rules, b.ledger.rules)
+    and by_the_cutoff.shares_results(a.events, b.events, ours.day())
+    and by_the_cutoff.shares_results(b.events, a.events, ours.day())
+    and by_the_cutoff.have_same_terms(ours, theirs)
+}
+
+// When more players decline, everyone else keeps their row, with a status that's no worse.
+pub proof fn declines_leave_nobody_worse_off(
+  before: Circuit,
+  after: Circuit,
+  event_name: Str,
+  was: Event,
+  had: Qualifying,
+  now: Event,
+  has: Qualifying,
+) {
+  require before.event(event_name) returns event and event == was and was.qualifying == had
+  require after.event(event_name) returns event and event == now and now.qualifying == has
+  require agree_by_cutoff(before, before.contest(was, had), after, after.contest(now, has))
+  require every player in had.declined { has.declined.has(player) }
+
+  claim if before.seats(event_name) returns old_list and after.seats(event_name) returns new_list {
+    every row in old_list.candidates {
+      has.declined.any(name => name == row.player)
+        or new_list.candidates.any(
+          kept => kept.has_figures_of(row) and kept.status.is_no_worse_than(row.status)
+        )
+    }
+  }
+
+  if before.seats(event_name) returns old_list and after.seats(event_name) returns new_list {
+    spec (a, b) = (before.contest(was, had), after.contest(now, has))
+    absences_are_early(before, was, had)
+    by_the_cutoff.contests_agree(a, before.events, b, after.events)
+    fewer_rivals.others_are_no_worse_off(a, old_list, b, new_list)
+  }
+}
+
+// Whatever the events that end after the cutoff are, this one among them, the list has the same
+// rows, and the same players are ahead of each other or level.
+pub proof fn later_results_change_no_seat(
+  a: Circuit,
+  b: Circuit,
+  event_name: Str,
+  ours: Event,
+  theirs: Event,
+  qualifying: Qualifying,
+) {
+  require a.event(event_name) returns event and event == ours and ours.qualifying == qualifying
+  require b.event(event_name) returns event and event == theirs and theirs.qualifying == qualifying
+  require agree_by_cutoff(a, a.contest(ours, qualifying), b, b.contest(theirs, qualifying))
+
+  claim by_the_cutoff.have_same_order(a.contest(ours, qualifying), b.contest(theirs, qualifying))
+  claim if a.seats(event_name) returns one and b.seats(event_name) returns other {
+    every row in one.candidates {
+      other.candidates.any(same => same.has_figures_of(row) and same.status == row.status)
+    }
+  }
+
+  spec (first, second) = (a.contest(ours, qualifying), b.contest(theirs, qualifying))
+  absences_are_early(a, ours, qualifying)
+  by_the_cutoff.contests_agree(first, a.events, second, b.events)
+  if a.seats(event_name) returns one and b.seats(event_name) returns other {
+    fewer_rivals.statuses_are_the_same(first, one, second, other)
+  }
+}

@@ -125,6 +125,25 @@ pub spec fn are_rows_of(rows: [Candidate], contenders: [Contender], seats: Int) 
   }
 }
 
+pub spec fn Status.is_no_worse_than(self, was: Status) -> Bool {
+  match was {
+    :seat => self is :seat
+    :playoff => self is :seat | :playoff
+    :alternate(had) => self is :seat | :playoff or (self is :alternate(number) and number <= had)
+    :ineligible(_) => self == was
+  }
+}
+
+// The two rows are the same, apart from their statuses.
+pub spec fn Candidate.has_figures_of(self, other: Candidate) -> Bool {
+  @player == other.player
+    and @rank == other.rank
+    and @is_protected == other.is_protected
+    and @events == other.events
+    and @points.is_at_least(other.points)
+    and other.points.is_at_least(@points)
+}
+
 // Every seat is given, played off or open. A playoff has more players than seats, and no seat is
 // open while an eligible player waits.
 pub spec fn Seating.accounts_for(self, seats: Int) -> Bool {

@@ -147,3 +147,8 @@ proof fn more_points_come_first(contest: Contest, a: Text, b: Text) {
 
   more_points_rank_no_lower(contest.ledger, contest.day())
 }
+
+proof fn absences_are_early(circuit: Circuit, event: Event, qualifying: Qualifying) {
+  require circuit.events.has(event), event.qualifying == qualifying
+  claim by_the_cutoff.has_early_absences(circuit.contest(event, qualifying))
+}

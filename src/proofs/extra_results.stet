@@ -29,6 +29,25 @@ pub proof fn total_is_no_lower(
   require identical(a.rules, b.rules), is_sound(a, a_events), is_sound(b, b_events)
   require keeps_results(a_events, b_events, day)
   claim is_no_lower(a, b, player, day)
+
+  best_results_are_no_lower(a, a_events, b, b_events, player, day, a.rules.best_results)
+}
+
+// The same goes for the best of any number of results.
+pub proof fn best_results_are_no_lower(
+  a: Ledger,
+  a_events: [Event],
+  b: Ledger,
+  b_events: [Event],
+  player: Str,
+  day: Int,
+  count: Int,
+) {
+  require identical(a.rules, b.rules), is_sound(a, a_events), is_sound(b, b_events)
+  require keeps_results(a_events, b_events, day)
+  claim best_sum(live_worths(a.rules, a.finished_by(player, day), day), count)
+      * b.scale.ties.value()
+    <= best_sum(live_worths(b.rules, b.finished_by(player, day), day), count) * a.scale.ties.value()
   decreases max(day + 1_000_000, 0)  // No event is earlier than that.
 
   spec a_ties = a.scale.ties.value()
@@ -48,7 +67,7 @@ pub proof fn total_is_no_lower(
       prove every rival in was.field() {
         a.strength_of(rival, eve) <= b.strength_of(rival, eve)
       } by {
-        total_is_no_lower(a, a_events, b, b_events, rival, eve)
+        best_results_are_no_lower(a, a_events, b, b_events, rival, eve, a.rules.best_results)
         strength_is_no_lower(a, b, rival, eve)
       }
 
@@ -58,9 +77,9 @@ pub proof fn total_is_no_lower(
     }
   }
 
-  best_is_no_lower(had, b_ties, has, a_ties, a.rules.best_results)
-  total_by_events(a, a_events, player, day, a.rules.best_results)
-  total_by_events(b, b_events, player, day, b.rules.best_results)
+  best_is_no_lower(had, b_ties, has, a_ties, count)
+  total_by_events(a, a_events, player, day, count)
+  total_by_events(b, b_events, player, day, count)
   prove had.map(each => each.worth) == a_events.map(event => worth(a, event, player, day))
   prove has.map(each => each.worth) == b_events.map(event => worth(b, event, player, day))
 }
