@@ -44,7 +44,6 @@ pub fn best_first(take worths: List<Nat>) -> List<Nat> {
 
   worths.sort_with((a, b) => a.compare(b) > 0)
   spec sorted = worths.map(each => each.value())
-  proof permutation_map(worths, old worths, each => each.value())
   proof sorted_are_singles(sorted, values)
   worths
 }
@@ -78,8 +77,6 @@ pub fn compare_singly(a: [Nat], b: [Nat]) -> Int {
     invariant every earlier in 0..at { single(ours, earlier) == single(theirs, earlier) }
 
     order = (a.get(at) else zero).compare(b.get(at) else zero)
-    prove (order > 0) == beats_at(ours, theirs, at), (order < 0) == beats_at(theirs, ours, at)
-    proof singly_is_one_way(ours, theirs)
     if order != 0 { return order }
   }
 
@@ -147,16 +144,6 @@ proof fn sorted_are_singles(sorted: [Int], worths: [Int]) {
       best_meets_ceiling(worths, count, bar)
     }
   }
-
-  prove every at in 0..sorted.size {
-    sorted[at] == best_sum(worths, at + 1) - best_sum(worths, at)
-  } by {
-    prove sorted[..at + 1].sum() == sorted[..at].sum() + sorted[at]
-  }
-}
-
-pub proof fn singly_is_one_way(a: [Int], b: [Int]) {
-  claim not (beats_singly(a, b) and beats_singly(b, a))
 }
 
 pub proof fn singly_is_an_order(a: [Int], b: [Int], c: [Int]) {
@@ -165,18 +152,9 @@ pub proof fn singly_is_an_order(a: [Int], b: [Int], c: [Int]) {
   prove every at: Int {
     if beats_at(a, c, at) { beats_singly(a, b) or beats_singly(b, c) }
   } by {
+    // Where `b` first differs from `a`, it's either below `a` or above `c`.
     if range_list(0, at + 1).find_where(i => single(a, i) != single(b, i)) is some(first) {
-      prove every earlier in 0..first { single(a, earlier) == single(b, earlier) } by {
-        prove range_list(0, at + 1)[earlier] == earlier
-      }
-
-      prove beats_at(a, b, first) or beats_at(b, c, first)
-    } else {
-      prove every earlier in 0..at + 1 { single(a, earlier) == single(b, earlier) } by {
-        prove range_list(0, at + 1)[earlier] == earlier
-      }
-
-      prove beats_at(b, c, at)
+      prove every earlier in 0..first { single(a, earlier) == single(b, earlier) }
     }
   }
 }

@@ -331,10 +331,8 @@ pub fn Circuit.entries(self, event_name: Str) -> List<Entry> fails UnknownEvent 
   own_ranks = ranks_on(@ledger, event.eve())
   entries = event.players().map(player => @entry(event, player, own_ranks.get(player)))
   prove entries.map(row => row.player) == event.field().map(player => Text(player))
-  spec unsorted = entries
   rows =
     entries.sorted_by(row => (row.rank is none, row.rank else 1, row.is_protected, row.player[..]))
-  proof permutation_map(rows, unsorted, row => row.player)
   proof more_points_rank_no_lower(@ledger, event.eve())
   rows
 }

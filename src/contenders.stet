@@ -133,11 +133,6 @@ fn in_order(take merits: List<Merit>) -> List<(Rank, Merit)> {
     every b in result { (a.0 < b.0) == a.1.key().precedes(b.1.key()) }
   }
 
-  proof merits_can_be_sorted(merits)
-  prove every a in merits {
-    every b in merits { a.is_ahead_of(b) == a.key().precedes(b.key()) }
-  }
-
   prove is_strict_weak_order(merits, (a, b) => a.is_ahead_of(b))
   merits.sort_with((a, b) => a.is_ahead_of(b))
   prove merits.sorted((a, b) => a.is_ahead_of(b))

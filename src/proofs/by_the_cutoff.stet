@@ -80,7 +80,6 @@ pub proof fn contests_agree(a: Contest, a_events: [Event], b: Contest, b_events:
       a.key(one).precedes(a.key(other)) == b.key(one).precedes(b.key(other))
     }
   } by {
-    prove is_same_for(a, b, one), is_same_for(a, b, other)
     same_totals_order(a.ledger, a_events, b.ledger, b_events, one, other, day)
     same_totals_order(a.ledger, a_events, b.ledger, b_events, other, one, day)
     same_singles_order(a.ledger, a_events, b.ledger, b_events, one, other, day)
@@ -159,8 +158,6 @@ proof fn same_best(
   claim best_sum(worths(a, player, day), count) * b.scale.ties.value()
     == best_sum(worths(b, player, day), count) * a.scale.ties.value()
 
-  prove keeps_results(a_events, b_events, day), keeps_results(b_events, a_events, day)
-
   best_results_are_no_lower(a, a_events, b, b_events, player, day, count)
   best_results_are_no_lower(b, b_events, a, a_events, player, day, count)
 }
@@ -178,9 +175,6 @@ proof fn scales_keep_order(
     a_one * b_ties == b_one * a_ties,
     a_other * b_ties == b_other * a_ties
   claim (a_one > a_other) == (b_one > b_other), (a_one == a_other) == (b_one == b_other)
-
-  scaling_keeps_order(a_one, a_other, b_ties)
-  scaling_keeps_order(b_one, b_other, a_ties)
 }
 
 proof fn same_totals_order(
@@ -205,14 +199,6 @@ proof fn same_totals_order(
     a.scale.ties.value(),
     b.ticks_of(one, day),
     b.ticks_of(other, day),
-    b.scale.ties.value(),
-  )
-  scales_keep_order(
-    a.ticks_of(one, day),
-    0,
-    a.scale.ties.value(),
-    b.ticks_of(one, day),
-    0,
     b.scale.ties.value(),
   )
 }
@@ -253,9 +239,6 @@ proof fn rank_is_no_worse(a: Ledger, b: Ledger, player: Text, day: Int) {
 
   spec a_players = a.results.entry_list().map(entry => entry.key)
   spec b_players = b.results.entry_list().map(entry => entry.key)
-  prove every other: Text {
-    if b.ticks_of(other, day) > 0 { b_players.has(other) }
-  }
 
   distinct_count_is_no_more(
     a_players,
@@ -288,22 +271,11 @@ proof fn same_single(
   same_best(a, a_events, b, b_events, player, day, at)
   same_best(a, a_events, b, b_events, player, day, at + 1)
   single_is_the_gain(worths(a, player, day), at)
-  single_is_the_gain(worths(b, player, day), at)
+  single_is_the_gain(worths(b, player, day), at)  // So both sides are differences of those sums.
 }
 
 proof fn single_is_the_gain(worths: [Int], at: Int) {
   claim single(singles(worths), at) == best_sum(worths, at + 1) - best_sum(worths, at)
-
-  no_gain_past_the_end(worths, at)
-}
-
-proof fn no_gain_past_the_end(worths: [Int], count: Int) {
-  claim if count >= worths.size { best_sum(worths, count + 1) == best_sum(worths, count) }
-
-  if worths.size > 0 {
-    no_gain_past_the_end(worths[..worths.size - 1], count)
-    no_gain_past_the_end(worths[..worths.size - 1], count - 1)
-  }
 }
 
 proof fn same_singles_order(
@@ -330,17 +302,7 @@ proof fn same_singles_order(
   } by {
     same_single(a, a_events, b, b_events, one, day, at)
     same_single(a, a_events, b, b_events, other, day, at)
-    scales_keep_order(
-      single(a_one, at),
-      single(a_other, at),
-      a.scale.ties.value(),
-      single(b_one, at),
-      single(b_other, at),
-      b.scale.ties.value(),
-    )
   }
-
-  prove every at: Int { beats_at(a_one, a_other, at) == beats_at(b_one, b_other, at) }
 }
 
 // If each item that's counted in `ours` is counted in `theirs`, and none is there twice, ours are

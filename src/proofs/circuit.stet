@@ -108,7 +108,6 @@ proof fn protected_are_listed(
   prove rows.map(row => row.player) == listed.map(row => row.player)
   prove every player in event.protected { rows.map(row => row.player).has(player) } by {
     prove event.protects(player)
-    prove contest.rank(player) is not none
   }
 }
 
@@ -126,15 +125,7 @@ proof fn points_decide_the_rest(contest: Contest, listed: [Contender], rows: [Ca
     }
   } by {
     spec (a, b) = (listed[earlier], listed[later])
-    spec (a_ticks, b_ticks) = (
-      contest.ledger.ticks_of(a.player, contest.day()),
-      contest.ledger.ticks_of(b.player, contest.day()),
-    )
-    prove contest.is_row(a),
-      contest.is_row(b),
-      not contest.key(b.player).precedes(contest.key(a.player))
     more_points_come_first(contest, b.player, a.player)
-    compare_on_one_scale(contest.ledger.scale, a.points, a_ticks, b.points, b_ticks)
   }
 }
 
@@ -144,8 +135,6 @@ proof fn more_points_come_first(contest: Contest, a: Text, b: Text) {
       and contest.better_rank(b) is none {
     contest.key(a).precedes(contest.key(b))
   }
-
-  more_points_rank_no_lower(contest.ledger, contest.day())
 }
 
 proof fn absences_are_early(circuit: Circuit, event: Event, qualifying: Qualifying) {

@@ -19,37 +19,7 @@ proof fn keys_are_ordered(a: Key, b: Key, c: Key) {
   claim not (a.precedes(b) and b.precedes(a))
   claim if a.precedes(c) { a.precedes(b) or b.precedes(c) }
 
-  best.singly_is_one_way(a.singles, b.singles)
-  best.singly_is_one_way(a.singles, c.singles)
-  best.singly_is_one_way(b.singles, c.singles)
   best.singly_is_an_order(a.singles, b.singles, c.singles)
-  best.singly_is_an_order(b.singles, c.singles, a.singles)
-  best.singly_is_an_order(c.singles, a.singles, b.singles)
-  best.singly_is_an_order(c.singles, b.singles, a.singles)
-  best.singly_is_an_order(b.singles, a.singles, c.singles)
-  best.singly_is_an_order(a.singles, c.singles, b.singles)
-}
-
-proof fn merits_can_be_sorted(merits: [Merit]) {
-  claim is_strict_weak_order(merits, (a, b) => a.key().precedes(b.key()))
-
-  prove every a in merits {
-    every b in merits {
-      not (a.key().precedes(b.key()) and b.key().precedes(a.key()))
-    }
-  } by {
-    keys_are_ordered(a.key(), b.key(), b.key())
-  }
-
-  prove every a in merits {
-    every b in merits {
-      every c in merits {
-        if a.key().precedes(c.key()) { a.key().precedes(b.key()) or b.key().precedes(c.key()) }
-      }
-    }
-  } by {
-    keys_are_ordered(a.key(), b.key(), c.key())
-  }
 }
 
 proof fn fewer_are_ahead(merits: [Merit], a: Merit, b: Merit) {
@@ -89,7 +59,6 @@ proof fn all_are_listed(contest: Contest, players: [Text], merits: [Merit]) {
     if contest.rank(player) is not none { players.has(player) }
   } by {
     prove contest.ledger.wins(player).size > 0
-    prove keys.has(player)
   }
 }
 

@@ -73,7 +73,6 @@ pub proof fn best_results_are_no_lower(
 
       value_is_no_lower(a, was, b, now)
       worth_is_no_lower(a, was, b, now, player, day)
-      prove has[found].name == had[at].name and had[at].worth * b_ties <= has[found].worth * a_ties
     }
   }
 
@@ -145,8 +144,6 @@ proof fn value_is_no_lower(a: Ledger, was: Event, b: Ledger, now: Event) {
   require every player in was.field() { a.strength_of(player, eve) <= b.strength_of(player, eve) }
 
   claim a.value_of(was) <= b.value_of(now)
-
-  sum_le(was.field(), player => a.strength_of(player, eve), player => b.strength_of(player, eve))
 }
 
 // What a player's result at an event is worth at the end of `day`, or 0 if there's none by then.
@@ -228,8 +225,6 @@ pub proof fn total_by_events(ledger: Ledger, events: [Event], player: Str, day: 
     total_by_events(ledger, front, player, day, count)
     total_by_events(ledger, front, player, day, count - 1)
     prove latest == [] or latest == [worth(ledger, last, player, day)]
-    prove events.map(event => worth(ledger, event, player, day))
-      == front.map(event => worth(ledger, event, player, day)) + [worth(ledger, last, player, day)]
     fewer_is_no_better(earlier, count)
   }
 }

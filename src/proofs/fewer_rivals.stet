@@ -27,21 +27,6 @@ pub spec fn keeps_rows(a: Contest, had: [Candidate], b: Contest, has: [Candidate
   }
 }
 
-proof fn only_declines_differ(a: Contest, b: Contest) {
-  require have_same_terms(a, b),
-    have_same_order(a, b),
-    every player: Text { is_same_for(a, b, player) }
-  require every player in a.qualifying.declined { b.qualifying.declined.has(player) }
-
-  claim has_no_new_rivals(a, b)
-  claim every player: Text {
-    if a.qualifying.declined.any(name => name == player)
-        == b.qualifying.declined.any(name => name == player) {
-      a.obstacle(player) == b.obstacle(player)
-    }
-  }
-}
-
 pub proof fn others_are_no_worse_off(a: Contest, before: Seating, b: Contest, after: Seating) {
   require have_same_terms(a, b),
     have_same_order(a, b),
@@ -56,12 +41,7 @@ pub proof fn others_are_no_worse_off(a: Contest, before: Seating, b: Contest, af
       )
   }
 
-  only_declines_differ(a, b)
   nobody_is_worse_off(a, before, b, after)
-  prove every row in before.candidates {
-    b.qualifying.declined.any(name => name == row.player)
-      or a.obstacle(row.player) == b.obstacle(row.player)
-  }
 }
 
 // Each list is no worse than the other for anyone, so they're the same.
@@ -77,25 +57,9 @@ pub proof fn statuses_are_the_same(a: Contest, one: Seating, b: Contest, other: 
     other.candidates.any(same => same.has_figures_of(row) and same.status == row.status)
   }
 
-  only_declines_differ(a, b)
-  only_declines_differ(b, a)
   nobody_is_worse_off(a, one, b, other)
   nobody_is_worse_off(b, other, a, one)
   players_are_distinct(a, one)
-  prove every row in one.candidates {
-    other.candidates.any(same => same.has_figures_of(row) and same.status == row.status)
-  } by {
-    if other.candidates.first_where(
-      each => each.has_figures_of(row) and each.status.is_no_worse_than(row.status)
-    ) is some(same) {
-      if one.candidates.first_where(
-        each => each.has_figures_of(same) and each.status.is_no_worse_than(same.status)
-      ) is some(back) {
-        prove back == row
-        prove same.status == row.status
-      }
-    }
-  }
 }
 
 proof fn players_are_distinct(contest: Contest, seating: Seating) {
@@ -152,7 +116,6 @@ proof fn rows_are_kept(
       prove b.is_row(has[found]), now.player == was.player
       compare_as_ticks(a.ledger.scale, was.points, a_ticks, b.ledger.scale, now.points, b_ticks)
       compare_as_ticks(b.ledger.scale, now.points, b_ticks, a.ledger.scale, was.points, a_ticks)
-      prove now.has_figures_of(was)
       status_is_no_worse(a, had, had[at], was.status, b, has, has[found], now.status)
     }
   }
@@ -301,7 +264,7 @@ proof fn status_is_no_worse(
   places_are_players(a, had, was)
   places_are_players(b, has, now)
   alternates_are_players(a, had, was)
-  alternates_are_players(b, has, now)
+  alternates_are_players(b, has, now)  // Both statuses are now in terms of the same players.
   no_more_are_ahead(a, had, b, has, was.player)
   no_more_are_alternates(a, had, b, has, was.player)
 }

@@ -47,26 +47,12 @@ proof fn places_fill_seats(eligible: [Int], seats: Int) {
 
   if eligible.size > seats {
     prove eligible[seats..].count(place => ahead_of(eligible, place + 1) <= seats) == 0
-    prove eligible[..seats].count(place => ahead_of(eligible, place) < seats) == seats
   }
 
   prove every place in eligible {
     if ahead_of(eligible, place) < seats < ahead_of(eligible, place + 1) {
       seated < seats < in_reach
     }
-  } by {
-    prove every other in eligible {
-      if other >= place {
-        ahead_of(eligible, other + 1) >= ahead_of(eligible, place + 1)
-      }
-    }
-
-    prove seated <= ahead_of(eligible, place)
-    prove every other in eligible {
-      if other <= place { ahead_of(eligible, other) <= ahead_of(eligible, place) }
-    }
-
-    prove in_reach >= ahead_of(eligible, place + 1)
   }
 }
 
