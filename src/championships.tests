@@ -48,6 +48,8 @@ test "a championship books entries and may go uncounted, but changes no standing
   }
 }
 
+fn Seating.playing_off(self) -> Size { @candidates.count(row => row.status == :playoff) }
+
 // A lower number is better.
 fn prospects(status: Status) -> Int {
   match status {
@@ -63,15 +65,20 @@ test "one player's decline leaves nobody else worse off" (
   championship: Championship,
 ) {
   history = with_finals(season, championship)
-  before = history.seating().candidates
-  for decliner in before {
+  before = history.seating()
+  for decliner in before.candidates {
     var changed = copy history
     edit qualifying = changed.events[history.events.size - 1].qualifying else panic("it's drawn")
     qualifying.declined.push_unique(Name(decliner.player))
-    after = changed.seating().candidates
-    expect after.map(row => row.player) == before.map(row => row.player)
-    for at, was in before {
-      expect was == decliner or prospects(after[at].status) <= prospects(was.status)
+    after = changed.seating()
+    expect after.candidates.map(row => row.player) == before.candidates.map(row => row.player)
+    for at, was in before.candidates {
+      now = after.candidates[at]
+      expect was == decliner or prospects(now.status) <= prospects(was.status)
+      if was.status == :playoff and now.status == :playoff {
+        expect after.to_play_off >= before.to_play_off
+        expect after.playing_off() <= before.playing_off()
+      }
     }
   }
 }
