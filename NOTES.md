@@ -1,5 +1,12 @@
 # Notes
 
+## Open question
+
+**Should a protected player who doesn't play a championship stay in its `protected`?** They needn't
+be entered only while it has no entrants or finish. After that, one who declined or got no seat has
+the file refused as "protected but not entered". Taking them out of `protected` mends that, but gives
+back the entry that they spent, and can change the list that `seats` prints.
+
 ## Rules that must always hold
 
 1. An event's value depends only on rankings from before it began.
@@ -56,19 +63,10 @@
 - An event with no finish is listed as not counted from its last day on, even if nobody has points.
   The list ends the standings, by last day and then by name, and the exit code is still 0.
 - An entry list says who's invited, but an uninvited player's result isn't refused.
-- A championship is an event with `qualifying`. Its list has everyone with points on the cutoff date
-  and everyone in its `protected`, whatever its own entrants and finish are.
-- The list goes by rank, or a better protected one, then by exact points, then by single results
-  after fading from the best down, counted or not, and then by `playoff`. Players who are still
-  level print by name, and a name never decides a seat.
-- A listed player is `declined`, or else `away` if absent on any of the event's days, or else has
-  `too few events`, unless they're in `protected`. The others take the seats in order. A level group
-  that doesn't fit in the seats that are left plays off, and level alternates share a number.
-- Events counts a player's finishes, paid or not, whose last days are from `since` through the cutoff.
-- A championship may have neither entrants nor a finish. Until it has, its protected players needn't
-  be entered, but are checked as entrants and spend an entry, seated or not. `results`, `entries`
-  and `target` refuse it, even once it's over, and so does the library's `value`.
-- Someone in `declined` or `playoff` who has no points or protected rank gets no row.
+- A championship with no entrants is refused for that even once it's over, and by the library's
+  `value` too. From its last day on, it's listed as not counted.
+- `seats` uses the whole file, so for a cutoff that's still to come it assumes no other results.
+- Someone in `declined` or `playoff` gets no row for that alone.
 - The whole file is refused if it has an unknown field, two events of one name, a player twice in
   an event, two spellings of a player's name, a player entered during an absence, two absences of a
   player with no day between them, an absence of someone who's in no event's finish or entrants, or

@@ -8,6 +8,7 @@ results, and shows what they have to defend. `stet build` builds the command as 
     tmp/main results example/circuit.json "Harvest Flip" --exact
     tmp/main entries example/circuit.json "Frostbite 2027"
     tmp/main fading example/circuit.json --on 2027-01-09 --days 30
+    tmp/main seats example/finals.json Finals
     tmp/main target example/circuit.json "Frostbite 2027" --on 2027-01-09
 
 The last one prints the finish that each entrant needs:
@@ -32,8 +33,8 @@ before you send invitations.
 
 `--on` is today unless you give it, and `--days` is 90. Points are only rounded when they're
 printed, and `--exact` prints them as fractions. The exit code is 1 for a mistake in the file or an
-event that's unknown or over, 2 for a bad command line or a file that can't be read, and 3 if the
-output was lost.
+event that's unknown, over, or without the entrants or qualifying rules that the report needs. It's 2
+for a bad command line or a file that can't be read, and 3 if the output was lost.
 
 ## The file
 
@@ -63,13 +64,56 @@ case, spacing, invisible marks, or how an accent or an apostrophe was typed, as 
 An event can be asked for by any such spelling. **Other misspellings still make a different player,**
 with no warning, so "ONeil" in a finish takes that result away from O'Neil.
 
+## A championship's seats
+
+An event with `qualifying` is a championship, as in [example/finals.json](example/finals.json).
+
+| Field | What it says |
+|-|-|
+| `cutoff` | The date whose standings decide, which is before the event's first day |
+| `seats` | How many there are, at least 1 |
+| `min_events` | How many events a player has to have finished by the cutoff, paid or not. It may be left out |
+| `since` | Only events that ended on this date or later count toward that. It may be left out |
+| `declined` | The players who won't come, if any |
+| `playoff` | The order in which level players finished a playoff, if there was one |
+
+`seats` prints its list, and then any events that aren't counted on the cutoff date:
+
+    Seats at Finals, by the standings on 2027-01-09
+    Rank  Player            Points  Events  Status
+       1  Ana               267.80       2  seat
+       1  Dara (protected)  125.45       1  seat
+       2  Eli               169.27       3  declined
+       3  Cleo              165.27       1  too few events
+       4  Ben               157.10       2  away
+       5  Finn              133.45       2  seat
+       7  Hana              119.72       2  alternate 1
+       8  Gus                72.25       2  alternate 2
+    Seats given: 3. To play off: 0. Open: 0.
+
+The list has everyone with points on the cutoff and everyone in the event's `protected`. It goes by
+rank, or a claimed protected rank if that's better, and then by exact points. Next come single
+results after fading, from the best down, even those that don't count. Last is the order in
+`playoff`, with those named ahead of the rest. Players who are still level print by name, but a name
+never decides a seat.
+
+A player has `declined`, or else is `away` if an absence covers any of the event's days, or else has
+`too few events`, unless they're in `protected`. The others each get a `seat` in order, so a protected
+rank takes a real one. A level group that's too large for the seats that are left gets `playoff`.
+The rest are alternates, and level ones share a number. The last line counts seats, not players.
+
+A championship may have neither `entrants` nor a `finish`. Until it has one, `results`, `entries` and
+`target` refuse it, and its protected players needn't be entered. They're checked as entrants would
+be, and each spends an entry, seated or not. **Once it has entrants or a finish, everyone in
+`protected` has to be among them.**
+
 ## The library
 
 Add it to a Stet project with `stet add THIS_FOLDER club/pinball`, under any scope in place of
 `club`. [pinball.stet](pinball.stet) lists its types, and [src/circuit.stet](src/circuit.stet) has
 the calls: `replay`, and then `standings`, `not_counted`, `protected_ranks`, `value`, `payouts`,
-`entries`, `defenses` and `chase`. They return records with exact fractions, and touch no files or
-clocks. src/report.stet turns them into the tables above.
+`entries`, `defenses`, `chase` and `seats`. They return records with exact fractions, and touch no
+files or clocks. src/report.stet turns them into the tables above.
 
 ```stet
 import time { Date }
@@ -104,9 +148,11 @@ These are proved of the library's answers, for every history that it accepts. Th
 - **Absences.** Every absence is that of someone in an event's finish or entrants.
 - **Protected ranks.** A protected rank is the player's on the day before their latest absence
   began. It's only used after that absence, within the days allowed and no more often than allowed.
+  At a championship, that absence had begun by the cutoff.
   The ones shown for a date are just those in force, with their days and entries left, and how
   many of those later events have booked. That's never more than are left. The difference is exactly
-  how many more entries the rules allow on that rank, within its days and before any later absence.
+  how many more entries the rules allow on that rank, within its days and before any later absence,
+  at events with no cutoff before its own absence began.
 - **Entry lists.** A list has each of the event's players, by their rank on the day before it, or by
   their protected rank if they use it and it's better. That rank alone decides the invitation. So
   only a player on a protected rank can come ahead of one with more points, and they cost nobody an
@@ -115,6 +161,14 @@ These are proved of the library's answers, for every history that it accepts. Th
   `invitations` have points, any points reach it. A player reaches the line exactly when their target
   said so, provided that they finish untied, just the listed players come, and there are no other
   new results.
+- **Seats.** A championship's list has the players, ranks, points, Events, order and statuses that
+  are described above. Seats given, to play off and open add up to `seats`, and a playoff has more
+  players than seats. None is open while an eligible player waits, and only a player on a protected
+  rank can be ahead of one with more points.
+- **Declines.** When more players decline, nobody else loses a seat, drops from a playoff to the
+  alternates or gets a higher alternate's number.
+- **Later results.** No result from an event that ends after the cutoff changes who's on the list,
+  anything in their rows, or who's ahead of whom. Nor do the championship's own entrants and finish.
 
 The proofs stop here:
 
@@ -128,13 +182,15 @@ The proofs stop here:
 - What can still be booked is proved against the rules for protected entries, with everyone's points
   as they are. That a file with those bookings is then accepted, and with one more is refused, is
   tested on generated seasons.
-- Divisions, the points to defend, and the order of protected ranks, of uncounted events and of
-  entrants on one rank are only tested, against a slow model.
+- That a decline never leaves a playoff with more players or fewer seats, for those still in it, is
+  tested on generated seasons.
+- Divisions, the points to defend, and the order of protected ranks, of uncounted events, of entrants
+  on one rank and of level players on a championship's list are only tested, against a slow model.
 - Reading the file, its other refusals, the order of targets, the command line, rounding and all
   that's printed are tested by examples.
 
 The model is compared with each call's answers on generated seasons of up to five players and seven
 events. They vary the tables, base, bands, fading steps, divisions and limits, and have ties, events
-of several days, unplayed events, absences and protected entries. A script runs each report on 2,400
-events of 61 players, which takes under a second each. Another runs the sample above from a new
-project.
+of several days, unplayed events, absences and protected entries. Some add a championship. A script
+runs each report on 2,400 events of 61 players, which takes under a second each. Another runs the
+sample above from a new project.
