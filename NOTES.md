@@ -2,14 +2,17 @@
 
 ## Open question
 
-**Should a protected player who doesn't play a championship stay in its `protected`?** They needn't
-be entered only while it has no entrants or finish. After that, one who declined or got no seat has
-the file refused as "protected but not entered". Taking them out of `protected` mends that, but gives
-back the entry that they spent, and can change the list that `seats` prints.
+**What should a newcomer add when `percent` is more than their band would?** The ticket says
+`percent`, but that breaks rule 3. With `events` 2, `percent` 5 and no band at 0 points, an extra
+unpaid last place ends Cy's time as a newcomer. He then adds 0 to the next event in place of 5, and
+everyone who's paid there loses points, Cy included. So such a newcomer adds just what their band
+would. That never happens if a band from 0 points adds at least `percent`. Would you rather have the
+file refused when there's no such band?
 
 ## Rules that must always hold
 
-1. An event's value depends only on rankings from before it began.
+1. An event's value depends only on rankings from before it began, and on how many events its
+   players had finished by then.
 2. Tied players split the points for their places equally, in exact fractions.
 3. An extra result never lowers a total, on any date, while everyone's other finishes, and the ties
    that they're in, stay as they were. That includes what it does to the values of later events.
@@ -26,12 +29,18 @@ back the entry that they spent, and can change the list that `seats` prints.
    eligible player waits, and only a protected rank puts anyone ahead of a player with more points.
 10. One player's decline never leaves another worse off.
 11. No result from an event that ends after a championship's cutoff changes its list.
+12. An event's value is its base plus the Adds that `results` prints.
+13. Recording a championship's entrants or finish changes neither its list of seats nor who spends
+    an entry on it.
 
 ## Other rules that a user would notice
 
 - Standings are for the end of their date. A result counts from its event's last day.
 - A field's strength goes by its players' points, and not by their rank numbers, which would break
   rule 3: a last place can lift someone else's rank, and so change what a later event is worth.
+- With `newcomers`, a player is one at an event if they've finished fewer than `events` events that
+  ended before its first day, paid or not, however old. They add `percent` in place of their band,
+  unless that's more than their band (see the open question). Nothing else sets them apart.
 - Adding a player to an event above someone, or into a tie, takes points from other people. A later
   field may then be weaker, and pay that same player less. The owner accepts this.
 - Only a player with more than 0 points has a rank. One without is in the last division.
@@ -43,8 +52,9 @@ back the entry that they spent, and can change the list that `seats` prints.
   own results do fade until the event ends.
 - A finish that's needed is an untied one, and assumes that all the listed entrants come. Every
   target report ends by saying so, and that the line may move.
-- `fading` and `target` use only results that were in by their date. `entries` and `results` use
-  the whole file, so for an event that's still to come they assume no other results before it.
+- `fading` and `target` use only results that were in by their date, also to tell who's a newcomer.
+  `entries` and `results` use the whole file, so for an event that's still to come they assume no
+  other results before it.
 - `fading` leaves out a player whose total won't fall, as when only an uncounted result fades.
 - A protected rank is for entry only: the order of an entry list, the division, the invitation and a
   championship's seats, where it takes a real one. It earns no points, adds nothing to an event's
@@ -65,6 +75,8 @@ back the entry that they spent, and can change the list that `seats` prints.
 - An entry list says who's invited, but an uninvited player's result isn't refused.
 - A championship with no entrants is refused for that even once it's over, and by the library's
   `value` too. From its last day on, it's listed as not counted.
+- A championship's protected players needn't be entered. They're checked as entrants would be, spend
+  an entry and are on its list of seats, but add nothing to its value and have no other rows.
 - `seats` uses the whole file, so for a cutoff that's still to come it assumes no other results.
 - Someone in `declined` or `playoff` gets no row for that alone.
 - The whole file is refused if it has an unknown field, two events of one name, a player twice in
