@@ -103,9 +103,9 @@ rank takes a real one. A level group that's too large for the seats that are lef
 The rest are alternates, and level ones share a number. The last line counts seats, not players.
 
 A championship may have neither `entrants` nor a `finish`. Until it has one, `results`, `entries` and
-`target` refuse it, and its protected players needn't be entered. They're checked as entrants would
-be, and each spends an entry, seated or not. **Once it has entrants or a finish, everyone in
-`protected` has to be among them.**
+`target` refuse it. Its protected players needn't be entered, then or later, so leave them in
+`protected` when you record who came. They're checked as entrants would be, and each spends an entry,
+seated or not. One who isn't entered adds nothing to its value, and has no row in those three reports.
 
 ## The library
 

@@ -5,9 +5,11 @@ import ./history { Event, History }
 import ./model
 import ./names { Name }
 import ./protection
-import ./samples { day }
+import ./samples { day, day_of }
 import ./seats { Seating, Status }
-import ./sketches { Championship, Season, as_planned, last_day, without_refused }
+import ./sketches {
+  Championship, Season, Sketch, as_planned, last_day, without_absent, without_refused,
+}
 
 fn with_finals(season: Season, championship: Championship) -> History {
   without_refused(championship.added_to(season.history()))
@@ -95,4 +97,31 @@ test "results from after the cutoff don't change the list" (
   })
 
   expect History { ..history, events }.seating() == seating
+}
+
+test "recording the entrants or the finish changes neither the list nor who spends an entry" (
+  season: Season,
+  championship: Championship,
+  outcome: Sketch,
+  is_played: Bool,
+) {
+  var history = with_finals(season, championship)
+  before = Circuit.replay(history)
+  drawn = Event { ..history.finals(), finish: outcome.event("Finals").finish }
+  played = without_absent(drawn, history.absences) else return
+  event = if is_played { played } else { as_planned(played) }
+  history.events[history.events.size - 1] = event
+  after = Circuit.replay(history)
+
+  expect after.seats("Finals") == before.seats("Finals")
+  for on in 0..=day_of(event.last_day) {
+    expect after.protected_ranks(day(on)) == before.protected_ranks(day(on))
+  }
+
+  // Only those who are entered count toward its value, or have a row.
+  expect after.value("Finals").to_u64() == u64(model.value(history, event))
+  expect after.payouts("Finals") == model.payouts(history, event)
+  expect after.entries("Finals") == model.entries(history, event)
+  expect after.chase("Finals", day(-1)).targets.map(row => row.player).sorted()
+    == event.players().map(player => Text(player)).sorted()
 }

@@ -101,10 +101,8 @@ pub fn Absence.overlaps(self, event: Event) -> Bool {
   @first_day <= event.last_day and event.first_day <= @last_day
 }
 
-// Until a championship has entrants, its protected players are checked in their place.
-fn Event.expected_players(self) -> List<Name> {
-  if @has_players() { @players() } else { @protected }
-}
+// A championship's protected players are checked as entrants would be, even if they aren't entered.
+fn Event.expected_players(self) -> List<Name> { @players() + @protected }
 
 fn Qualifying.named_players(self) -> List<Name> { @declined + @playoff }
 
@@ -199,10 +197,13 @@ pub fn History.check(self) fails Problem {
 fn Event.check_players(self) {
   claim if succeeds { @lists_players_once() }
 
-  players = @expected_players()
+  players = @players()
   if first_repeat(players) is some(player) { fail Problem.repeated_player(@name, player) }
   proof distinct_across_ties(@finish)
   if first_repeat(@protected) is some(player) { fail Problem.repeated_player(@name, player) }
+
+  // At a championship, a protected player may have declined, or got no seat.
+  if @qualifying is not none { return }
   for player in @protected {
     if not players.has(player) { fail Problem.protected_but_not_entered(@name, player) }
   }

@@ -151,16 +151,15 @@ test "an event with qualifying rules may have neither entrants nor a finish, but
   ) fails json.Error { path: "events[0]", .. }
 }
 
-test "until a championship has entrants, its protected players are checked as entrants" {
+test "a championship's protected players are checked as entrants, but needn't be entered" {
   cup = played("Cup", 5, "Ann Bo")
-  event = Event { ..finals(20, Qualifying { cutoff: day(9), seats: 1 }, ["Bo"]), last_day: day(21) }
+  bare = Event { ..finals(20, Qualifying { cutoff: day(9), seats: 1 }, ["Bo"]), last_day: day(21) }
+  event = each(bare, Event { ..bare, entrants: ["Cy"] }, Event { ..bare, finish: [["Cy"]] })
   expect verdict([cup, event], [away("Bo", 6, 19), away("Ann", 20, 21)]) == "accepted"
   expect verdict([cup, event], [each(away("Bo", 6, 20), away("Bo", 21, 30))])
     == "Finals: Bo is on an approved absence"
   expect verdict([cup, Event { ..event, protected: ["Bo", "Bo"] }]) == "Finals: Bo is listed twice"
   expect verdict([cup, Event { ..event, protected: ["BO"] }]) == `"Bo" is also spelled "BO"`
-  expect verdict([
-    cup,
-    each(Event { ..event, entrants: ["Ann"] }, Event { ..event, finish: [["Ann"]] }),
-  ]) == "Finals: Bo is protected but not entered"
+  expect verdict([cup, Event { ..event, entrants: ["Cy"], finish: [], qualifying: none }])
+    == "Finals: Bo is protected but not entered"
 }

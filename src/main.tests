@@ -354,6 +354,42 @@ test "a championship's seats are listed, and the standings stay as they were" wi
   })
 }
 
+test "a protected player who declined stays on the list once the finish is in" with scenarios {
+  with_example(() => {
+    var history = History.from_json(finals_example)
+    edit event = history.events[7]
+    event.finish = [["Finn"], ["Ana"], ["Hana"]]
+    edit qualifying = event.qualifying else panic("it's a championship")
+    qualifying.declined.push("Dara")
+
+    expect run_seats(history) == printed("""
+      Seats at Finals, by the standings on 2027-01-09
+      Rank  Player            Points  Events  Status
+         1  Ana               267.80       2  seat
+         1  Dara (protected)  125.45       1  declined
+         2  Eli               169.27       3  declined
+         3  Cleo              165.27       1  too few events
+         4  Ben               157.10       2  away
+         5  Finn              133.45       2  seat
+         7  Hana              119.72       2  seat
+         8  Gus                72.25       2  alternate 1
+      Seats given: 3. To play off: 0. Open: 0.
+      """)
+    expect run_command("results seats.json Finals") == printed("""
+      Finals, 2027-02-20: worth 70% of the major table
+      Place  Player  Adds  Points
+          1  Finn      5%  140.00
+          2  Ana      10%   98.00
+          3  Hana      5%   70.00
+      """)
+
+    // Dara's entry is still booked.
+    write_file("finals.json", finals_example)
+    expect run_command("standings seats.json --on 2027-01-09")
+      == run_command("standings finals.json --on 2027-01-09")
+  })
+}
+
 // Every event pays just this table.
 fn plain_rules(best_results: Int, table: Table, fading: List<FadeStep> = []) -> Rules {
   Rules {

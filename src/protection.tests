@@ -1,5 +1,6 @@
 import ./circuit { Circuit }
 import ./history { Qualifying }
+import ./names { Name }
 import ./samples { away, day, finals, played, protecting, sample_history, upcoming }
 
 // Ann and Bo are first and second on day 0, and have no points left by day 200.
@@ -138,8 +139,9 @@ test "a protected rank may be good for longer than the calendar" {
   expect Circuit.replay(history).in_force(21) == "Bo at 2: 2 in {Int.max_value() - 1} days"
 }
 
-test "a championship with no entrants spends a protected entry as any event does" {
-  event = finals(30, Qualifying { cutoff: day(25), seats: 1, declined: ["Bo"] }, ["Bo"])
+test "a championship spends a protected entry as any event does, even if the player isn't entered" {
+  bare = finals(30, Qualifying { cutoff: day(25), seats: 1, declined: ["Bo"] }, ["Bo"])
+  event = each(bare, Event { ..bare, entrants: ["Ann"] }, Event { ..bare, finish: [["Ann"]] })
   circuit = after_cup([event], [away("Bo", 10, 20)])
   expect circuit.bookings(29) == "Bo: 1 of 2"
   expect circuit.bookings(30) == "Bo: 0 of 1"
@@ -155,7 +157,8 @@ test "a championship with no entrants spends a protected entry as any event does
 
 test "a championship's protected rank comes from an absence that had begun by the cutoff" {
   bare = finals(30, Qualifying { cutoff: day(10), seats: 1 }, ["Bo"])
-  event = each(bare, Event { ..bare, entrants: ["Bo"] }, Event { ..bare, finish: [["Bo"]] })
+  player: Name = each("Bo", "Cy")
+  event = each(bare, Event { ..bare, entrants: [player] }, Event { ..bare, finish: [[player]] })
   expect after_cup([event], [away("Bo", 10, 20), away("Bo", 31, 40), away("Ann", 11, 20)]) succeeds
 
   late: List<Absence> = each([away("Bo", 11, 20)], [away("Bo", 2, 5), away("Bo", 11, 20)])
