@@ -47,8 +47,14 @@ Start from [example/circuit.json](example/circuit.json). It has `rules`, `events
 | `tables` | The points for each place, with up to two decimals. Later places get none |
 | `fading` | The percent that a result keeps, from so many days after its event's last day |
 | `field` | An event pays its table times `base_percent`, plus a `percent` for each player: that of the highest band that their points had reached on the day before it began |
+| `field.newcomers` | A player who has finished fewer than `events` events adds this `percent` in place of their band. It may be left out |
 | `protection` | How many `entries` a returning player may make on a protected rank, and `within_days` of the absence's last day |
 | `divisions` | The rank from which each division starts. It may be left out |
+
+With `"newcomers": {"events": 2, "percent": 1}` in `field`, a player adds 1% until they've finished
+two events that ended before this one's first day. Every finish counts, paid or not, however old.
+Being an entrant doesn't. **A newcomer never adds more than their band would,** or else an extra result
+could lower a total. So for the rate to be flat, have a band from 0 points that adds at least as much.
 
 An event lists its `entrants` until it's played, and then its `finish` instead:
 `[["Ana"], ["Ben", "Cleo"], ["Eli"]]` has Ben and Cleo tied for second, and Eli fourth. `protected`

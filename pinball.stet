@@ -30,6 +30,7 @@ pub type Table = rules.Table
 pub type Fading = rules.Fading
 pub type FadeStep = rules.FadeStep
 pub type FieldRules = rules.FieldRules
+pub type Newcomers = rules.Newcomers
 pub type Bands = rules.Bands
 pub type Band = rules.Band
 pub type ProtectionRules = rules.ProtectionRules

@@ -1,5 +1,5 @@
 import ./history { Qualifying }
-import ./rules { Band }
+import ./rules { Band, Newcomers }
 import ./samples { day, finals, played, sample_history, upcoming }
 
 fn Circuit.summary(self, on: Int) -> Text {
@@ -84,6 +84,28 @@ test "an extra result can only lower a total by changing someone else's finish o
   // Ann takes half of Bo's points, so he no longer adds to the second event. The owner accepts
   // this.
   expect after_rematch("Cy Bo=Ann") == "1 Ann 125, 2 Cy 100, 3 Bo 75"
+}
+
+// The sample's bands add nothing below 50 points, 10 from there, and 25 from 100.
+fn with_newcomers(percent: Percent, events: List<Event>) -> Circuit {
+  var history = sample_history(events)
+  history.rules.field.newcomers = Newcomers { events: 2, percent }
+  Circuit.replay(history)
+}
+
+test "a newcomer adds no more than their band would" {
+  events: List<Event> = [played("Cup", 0, "Ann Bo Cy"), played("Bowl", 9, "Ann Bo Cy Di")]
+  expect with_newcomers(15, events).payouts("Bowl").map(row => Int(row.adds)) == [15, 10, 0, 0]
+  expect with_newcomers(0, events).payouts("Bowl").map(row => Int(row.adds)) == [0, 0, 0, 0]
+}
+
+test "the last place that ends a player's time as a newcomer lowers nobody's total" {
+  events: List<Event> = [
+    played("Cup", 0, "Al Bo Di Ed Cy"),
+    played("Bowl", 1, each("Fay Gil Hal Ivy", "Fay Gil Hal Ivy Cy")),
+    played("Plate", 300, "Cy Ann"),
+  ]
+  expect with_newcomers(5, events).summary(300) == "1 Cy 100, 2 Ann 60"
 }
 
 test "a championship with no entrants has no value, payouts, entry list or targets" {

@@ -151,9 +151,22 @@ pub fn Ledger.event_value(self, event: Event) -> Nat {
   value
 }
 
-// Returns what a player's points at the end of `day` add to the value of an event.
+// Returns what a player adds to the value of an event whose eve is `day`.
 pub fn Ledger.strength(self, player: Str, day: Int) -> Percent {
   claim result == @strength_of(player, day)
+
+  band = @band_percent(player, day)
+  newcomers = @rules.field.newcomers else return band
+  finished = @results.get(player)?.count(each => each.ended <= day) else 0
+
+  // If a newcomer could add more than their band, the result that ends their time as one would make
+  // later events worth less, and so lower totals.
+  if finished < newcomers.events { min(newcomers.percent, band) } else { band }
+}
+
+// Returns the percent of the band that a player's points have reached at the end of `day`.
+fn Ledger.band_percent(self, player: Str, day: Int) -> Percent {
+  claim result == @band_of(player, day)
 
   points = @total(player, day)
   band = @rules.field.bands.last_where(each => points.compare(@scale.ticks(each.from_points)) >= 0)
@@ -201,7 +214,7 @@ pub spec fn Ledger.due(self, event: Event, player: Str) -> [Win] {
   [Win { event: event.name, ended: event.last_day.day_number(), one_percent }]
 }
 
-// The base, plus each player's band on the day before the event begins.
+// The base, plus each player's strength on the day before the event begins.
 pub spec fn Ledger.value_of(self, event: Event) -> Int {
   eve = event.first_day.day_number() - 1
   @rules.field.base_percent + event.field().sum(player => @strength_of(player, eve))
@@ -227,7 +240,18 @@ pub spec fn Ledger.ticks_of(self, player: Str, day: Int) -> Int {
   total_of(@rules, @finished_by(player, day), day)
 }
 
+// A player's band, or the newcomers' percent if they're one and it's less.
 pub spec fn Ledger.strength_of(self, player: Str, day: Int) -> Int {
+  if @rules.field.newcomers is some(newcomers)
+      and @finished_by(player, day).size < newcomers.events
+      and newcomers.percent < @band_of(player, day) {
+    newcomers.percent
+  } else {
+    @band_of(player, day)
+  }
+}
+
+pub spec fn Ledger.band_of(self, player: Str, day: Int) -> Int {
   points = @ticks_of(player, day)
   @rules.field.bands.last_where(
     band => points * 100 >= band.from_points.units * @scale.per_point()

@@ -538,3 +538,83 @@ test "a protected player needs no points or events, and seats may stay open" wit
       """)
   })
 }
+
+// Writes new.json, in which a player is a newcomer until they've finished `needed` events.
+fn write_newcomers(events: List<Event>, needed: Int = 2) {
+  rules = """
+    \{"best_results": 3, "invitations": 2, "tables": \{"open": [100, 60]},
+    "fading": [\{"after_days": 365, "percent": 0}], "field": \{"base_percent": 50,
+    "bands": [\{"from_points": 0, "percent": 5}, \{"from_points": 50, "percent": 20}],
+    "newcomers": \{"events": {needed}, "percent": 1}},
+    "protection": \{"entries": 1, "within_days": 180}}
+    """
+  write_file("new.json", "\{\"rules\": {rules}, \"events\": {json.encode(events)}}")
+}
+
+fn first_season() -> List<Event> {
+  [
+    played("Opener", 65, "Ann Bo Cy"),
+    played("Spring", 93, "Bo Ann Cy Di"),
+    played("Summer", 184, "Di Ann=Cy Ed"),
+    upcoming("Autumn", 275, "Di Bo Ed"),
+  ]
+}
+
+test "a newcomer adds a flat rate, and wins points like anyone else" with scenarios {
+  with_example(() => {
+    write_newcomers(first_season())
+    expect run_command("results new.json Summer") == printed("""
+      Summer, 2026-07-04: worth 77% of the open table
+      Place  Player  Adds  Points
+          1  Di        1%   77.00
+         =2  Ann      20%   23.10
+         =2  Cy        5%   23.10
+          4  Ed        1%    0.00
+      """)
+
+    write_newcomers(first_season(), needed: 0)
+    expect run_command("standings new.json --on 2026-07-04")
+      == refused(1, `"rules.field.newcomers.events": must be at least 1`)
+  })
+}
+
+test "a newcomer's finishes count however old, if they ended before the first day" with scenarios {
+  with_example(() => {
+    write_newcomers([
+      played("Old", -2189, "Ann Bo Cy"),
+      upcoming("Unplayed", 151, "Cy"),
+      Event { ..played("Long", 182, "Bo"), last_day: day(184) },
+      played("Eve", 183, "Ann"),
+      played("Summer", 184, "Cy Bo Ann"),
+    ])
+    expect run_command("results new.json Summer") == printed("""
+      Summer, 2026-07-04: worth 72% of the open table
+      Place  Player  Adds  Points
+          1  Cy        1%   72.00
+          2  Bo        1%   43.20
+          3  Ann      20%    0.00
+      """)
+  })
+}
+
+test "a target tells newcomers by its date, and an entry list by the whole file" with scenarios {
+  with_example(() => {
+    write_newcomers(first_season())
+    expect run_command("target new.json Autumn --on 2026-07-03") == printed("""
+      Autumn, 2026-10-03: worth 72% of the open table
+      Invitation line on 2026-07-03: 85.40 points
+      Player  Without it  With a win  Finish needed
+      Bo           85.80      157.80  none
+      Di            0.00       72.00  out of reach
+      Ed            0.00       72.00  out of reach
+      This assumes an untied finish, with every entrant there. The line may move.
+      """)
+    expect run_command("entries new.json Autumn") == printed("""
+      Autumn, 2026-10-03: worth 91% of the open table
+      Rank  Player  Division  Invited
+         2  Bo      -         yes
+         3  Di      -         no
+         -  Ed      -         no
+      """)
+  })
+}

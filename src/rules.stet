@@ -34,8 +34,12 @@ pub type Fading = List<FadeStep>
     it[i].after_days > it[i - 1].after_days and it[i].percent < it[i - 1].percent
   }, "each step has to come later and keep less than the one before"
 
-// An event pays its table times a percentage: the base, plus what each player's band adds.
-pub data FieldRules { base_percent: Percent, bands: Bands }
+// An event pays its table times a percentage: the base, plus what each player adds.
+pub data FieldRules { base_percent: Percent, bands: Bands, newcomers: Newcomers? = none }
+
+// A player who has finished fewer than this many events adds this much in place of their band,
+// unless their band adds less.
+pub data Newcomers { events: Count, percent: Percent }
 
 // A player with at least this many ranking points adds this much to an event's value.
 pub data Band { from_points: Points, percent: Percent }
@@ -58,6 +62,7 @@ pub type Divisions = List<Division>
 pub Rules is Json
 pub FadeStep is Json
 pub FieldRules is Json
+pub Newcomers is Json
 pub Band is Json
 pub ProtectionRules is Json
 pub Division is Json

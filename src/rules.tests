@@ -24,6 +24,23 @@ fn expect_refusal(from: Str, to: Str, reason: Str) {
   panic("the rules were accepted with {to}")
 }
 
+fn newcomers_refused_at(fields: Str) -> Text {
+  source = `{"base_percent": 50, "bands": [], "newcomers": {` + fields + "}}"
+  _ = json.decode_strict<FieldRules>(source) catch e { return e.path }
+  "nowhere"
+}
+
+test newcomers_refused_at {
+  `"events": 1, "percent": 0`            => "nowhere"
+  `"events": 0, "percent": 1`            => "newcomers.events"
+  `"events": 1.5, "percent": 1`          => "newcomers.events"
+  `"percent": 1`                         => "newcomers.events"
+  `"events": 2, "percent": -1`           => "newcomers.percent"
+  `"events": 2, "percent": 0.5`          => "newcomers.percent"
+  `"events": 2`                          => "newcomers.percent"
+  `"events": 2, "percent": 1, "days": 9` => "newcomers.days"
+}
+
 test "rules that make no sense are refused" {
   expect_refusal("5.5", "10.01", "can't pay a worse place more")
   expect_refusal("5.5", "-1", "must be at least 0")
