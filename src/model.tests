@@ -30,10 +30,20 @@ pub fn is_in_an_event(history: History, player: Str) -> Bool {
 }
 
 fn adds(history: History, event: Event, player: Str) -> Int {
+  usual = band(history, event, player)
+  newcomers = history.rules.field.newcomers else return usual
+  finished = history.events.count(each => {
+    each.last_day < event.first_day and each.finish.any(tie => tie.any(name => name == player))
+  })
+
+  if finished >= newcomers.events or newcomers.percent > usual { usual } else { newcomers.percent }
+}
+
+fn band(history: History, event: Event, player: Str) -> Int {
   points = total(history, player, day_of(event.first_day) - 1)
   history.rules.field.bands
-      .filter(band => points >= band.from_points.units * parts / 100)
-      .map(band => Int(band.percent))
+      .filter(each => points >= each.from_points.units * parts / 100)
+      .map(each => Int(each.percent))
       .max()
     else 0
 }

@@ -47,6 +47,26 @@ test "each event's value and payouts match the model" (season: Season) {
   }
 }
 
+test "a played event's value is its base plus what its players add" (season: Season) {
+  history = season.history()
+  circuit = Circuit.replay(history)
+  for event in history.events.filter(each => each.is_played()) {
+    adds = circuit.payouts(event.name).sum(row => Int(row.adds))
+    expect circuit.value(event.name).to_u64() == u64(history.rules.field.base_percent + adds)
+  }
+}
+
+test "a rate for newcomers never makes an event worth more" (season: Season) {
+  var history = season.wishful_history()
+  for edit event in history.events { event.protected = [] }
+  rated = Circuit.replay(history)
+  history.rules.field.newcomers = none
+  unrated = Circuit.replay(history)
+  for event in history.events {
+    expect rated.value(event.name).compare(unrated.value(event.name)) <= 0
+  }
+}
+
 test "each entry list matches the model" (season: Season) {
   history = season.history()
   circuit = Circuit.replay(history)

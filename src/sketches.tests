@@ -2,7 +2,9 @@
 import ./history { Absence, Event, History, Qualifying, Tie }
 import ./model
 import ./names { Name }
-import ./rules { Band, Division, FadePercent, FadeStep, FieldRules, Points, ProtectionRules, Rules }
+import ./rules {
+  Band, Division, FadePercent, FadeStep, FieldRules, Newcomers, Points, ProtectionRules, Rules,
+}
 import ./samples { away, day, day_of, finals, sample_rules }
 
 // With few players and days, events often overlap, share players and fall on a fading step.
@@ -31,6 +33,7 @@ pub data Season {
   invitations: Few,
   division_sizes: Short<Few>,
   scoring: Scoring?,
+  newcomers: (Few, Share)?,  // their percent may be more or less than any band's
 }
 
 pub const last_day = 27  // Every fading step and every protected rank has passed by now.
@@ -201,11 +204,13 @@ pub fn as_planned(event: Event) -> Event {
 }
 
 fn Season.rules(self) -> Rules {
+  newcomers = @newcomers.map(((events, share)) => Newcomers { events, percent: share.percent })
   rules = Rules {
     ..sample_rules(),
     best_results: @best_results,
     invitations: @invitations,
     fading: [FadeStep { after_days: 4, percent: 33 }, FadeStep { after_days: 8, percent: 0 }],
+    field: FieldRules { ..sample_rules().field, newcomers },
     protection: ProtectionRules { entries: @protected_entries, within_days: @protected_days },
     divisions: List.filled_by(@division_sizes.size, at => Division {
       name: "Division {at}",
@@ -221,7 +226,11 @@ fn Season.rules(self) -> Rules {
       ("weekly", table_from(scoring.weekly_gaps)),
     ]),
     fading: scoring.fading(),
-    field: FieldRules { base_percent: scoring.base_percent.percent, bands: scoring.bands() },
+    field: FieldRules {
+      base_percent: scoring.base_percent.percent,
+      bands: scoring.bands(),
+      newcomers,
+    },
   }
 }
 
