@@ -9,6 +9,7 @@ import ../ledger { Ledger, live_worths }
 import ../protection { absences_of, kept_rank, latest_of, meets_cutoff }
 import ../ranking { rank_of }
 import ./extra_results { best_results_are_no_lower, is_sound }
+import ./finishes { is_finish, wins_by_events }
 
 // Every event in `ours` that has a finish by the end of `day` is in `theirs` too.
 pub spec fn shares_results(ours: [Event], theirs: [Event], day: Int) -> Bool {
@@ -121,24 +122,6 @@ proof fn same_player(a: Contest, a_events: [Event], b: Contest, b_events: [Event
     event => is_finish(event, player, since, day),
   )
   prove a.events(player) == b.events(player)
-}
-
-spec fn is_finish(event: Event, player: Str, since: Int?, day: Int) -> Bool {
-  event.tie_of(player) is not none
-    and event.last_day.day_number() <= day
-    and (since is not some(first) or first <= event.last_day.day_number())
-}
-
-proof fn wins_by_events(ledger: Ledger, events: [Event], player: Str, since: Int?, day: Int) {
-  claim events
-      .flat_map(event => ledger.due(event, player))
-      .filter(win => win.ended <= day)
-      .count(win => since is not some(first) or first <= win.ended)
-    == events.count(event => is_finish(event, player, since, day))
-
-  if events.size > 0 {
-    wins_by_events(ledger, events[..events.size - 1], player, since, day)
-  }
 }
 
 spec fn worths(ledger: Ledger, player: Str, day: Int) -> [Int] {

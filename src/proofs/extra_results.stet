@@ -1,12 +1,14 @@
 // Why extra results never lower a total, even through the values of later events. The proof is an
-// induction on the day: if no total is lower on an event's eve, that event is worth no less, so
-// each of its results is worth no less, and so no total is lower on a later day either.
+// induction on the day: if no total is lower on an event's eve, and nobody has fewer finishes, that
+// event is worth no less, so each of its results is worth no less, and so no total is lower on a
+// later day either.
 //
 // The two ledgers may have different scales, so each side's ticks are multiplied by the other's.
 import ../best { best_sum }
 import ../history { Event, keeps_results }
 import ../ledger { Ledger, live_worths }
 import ../scale { pot }
+import ./finishes { finishes_are_no_fewer }
 
 pub spec fn is_sound(ledger: Ledger, events: [Event]) -> Bool {
   ledger.is_replay_of(events)
@@ -68,6 +70,7 @@ pub proof fn best_results_are_no_lower(
         a.strength_of(rival, eve) <= b.strength_of(rival, eve)
       } by {
         best_results_are_no_lower(a, a_events, b, b_events, rival, eve, a.rules.best_results)
+        finishes_are_no_fewer(a, a_events, b, b_events, rival, eve)
         strength_is_no_lower(a, b, rival, eve)
       }
 
@@ -102,15 +105,26 @@ pub proof fn value_is_the_same(
     a.strength_of(player, eve) == b.strength_of(player, eve)
   } by {
     total_is_no_lower(a, a_events, b, b_events, player, eve)
+    finishes_are_no_fewer(a, a_events, b, b_events, player, eve)
     strength_is_no_lower(a, b, player, eve)
     total_is_no_lower(b, b_events, a, a_events, player, eve)
+    finishes_are_no_fewer(b, b_events, a, a_events, player, eve)
     strength_is_no_lower(b, a, player, eve)  // Neither is lower, so they're equal.
   }
 }
 
+// This needs a newcomer to add no more than their band, since they may be one only in `a`.
 proof fn strength_is_no_lower(a: Ledger, b: Ledger, player: Str, day: Int) {
   require identical(a.rules, b.rules), is_no_lower(a, b, player, day)
+  require a.finished_by(player, day).size <= b.finished_by(player, day).size
   claim a.strength_of(player, day) <= b.strength_of(player, day)
+
+  band_is_no_lower(a, b, player, day)
+}
+
+proof fn band_is_no_lower(a: Ledger, b: Ledger, player: Str, day: Int) {
+  require identical(a.rules, b.rules), is_no_lower(a, b, player, day)
+  claim a.band_of(player, day) <= b.band_of(player, day)
 
   spec bands = a.rules.field.bands
   prove every band in bands {
