@@ -12,6 +12,7 @@ import ./names { Name, name_key }
 import ./proofs/by_the_cutoff
 import ./proofs/extra_results
 import ./proofs/fewer_rivals
+import ./proofs/finishes
 import ./proofs/played_out
 import ./protection {
   Protections, Refused, absences_of, are_allowed, entries_on, kept_rank, latest_of,

@@ -18,6 +18,45 @@ pub proof fn value_goes_by_earlier_events(a: Circuit, b: Circuit, event: Event) 
   extra_results.value_is_the_same(a.ledger, a.events, b.ledger, b.events, event)
 }
 
+// A played event's value is its base plus what its payouts say that each player adds.
+pub proof fn value_is_base_plus_adds(circuit: Circuit, event_name: Str) {
+  claim if circuit.value(event_name) returns value
+      and circuit.payouts(event_name) returns rows
+      and circuit.event(event_name).finish.size > 0 {
+    value.value() == circuit.ledger.rules.field.base_percent + rows.sum(row => row.adds)
+  }
+}
+
+// Who's a newcomer goes by the events that a player had finished, whatever those paid.
+pub proof fn newcomers_add_their_rate(circuit: Circuit, event: Event, player: Text) {
+  spec field = circuit.ledger.rules.field
+  spec eve = event.first_day.day_number() - 1
+  spec adds = circuit.ledger.strength_of(player, eve)
+  spec band = circuit.ledger.band_of(player, eve)
+  spec finished = circuit.events.count(
+    each => each.tie_of(player) is not none and each.last_day < event.first_day
+  )
+
+  claim if field.newcomers is some(newcomers) and finished < newcomers.events {
+    adds == min(newcomers.percent, band)
+  } else {
+    adds == band
+  }
+
+  // The rate is flat, however lucky a newcomer was, if a band from 0 points adds at least as much.
+  claim if field.newcomers is some(newcomers)
+      and finished < newcomers.events
+      and field.bands.first() is some(lowest)
+      and lowest.from_points.units == 0
+      and newcomers.percent <= lowest.percent {
+    adds == newcomers.percent
+  }
+
+  finishes.wins_by_events(circuit.ledger, circuit.events, player, none, eve)
+  prove finished == circuit.ledger.finished_by(player, eve).size
+  prove every high in 0..field.bands.size { field.bands[0].percent <= field.bands[high].percent }
+}
+
 // Extra results lower nobody's total, while everyone's other finishes and ties stay as they were.
 pub proof fn extra_results_never_lower(before: Circuit, after: Circuit, date: Date) {
   spec day = date.day_number()
