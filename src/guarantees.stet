@@ -53,7 +53,6 @@ pub proof fn newcomers_add_their_rate(circuit: Circuit, event: Event, player: Te
   }
 
   finishes.wins_by_events(circuit.ledger, circuit.events, player, none, eve)
-  prove finished == circuit.ledger.finished_by(player, eve).size
   prove every high in 0..field.bands.size { field.bands[0].percent <= field.bands[high].percent }
 }
 

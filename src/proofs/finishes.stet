@@ -35,16 +35,6 @@ pub proof fn finishes_are_no_fewer(
 
   wins_by_events(a, a_events, player, none, day)
   wins_by_events(b, b_events, player, none, day)
-  prove every was in a_events {
-    if is_finish(was, player, none, day) {
-      b_events.any(now => now.name == was.name and is_finish(now, player, none, day))
-    }
-  } by {
-    if b_events.first_where(now => now.keeps_results_of(was)) is some(now) {
-      prove now.tie_of(player) == was.tie_of(player)
-    }
-  }
-
   matches_are_no_fewer(a_events, b_events, player, day)
 }
 
