@@ -39,6 +39,11 @@ expect_line '^ +1 +Champ +1500.00 +750.00 ' fading circuit.json --on 2026-12-31 
 expect_line '^Champ +1500.00 +1500.00 +none$' target circuit.json E2399 --on 2026-12-01
 expect_line '^ +1 +Champ +1500.00 +2400 +seat$' seats circuit.json Finals
 
+# Only Champ has finished 2,399 events before the last one, so the other 60 add nothing to it.
+sed 's/"base_percent": 39,/& "newcomers": {"events": 2399, "percent": 0},/' circuit.json > new.json
+expect_line ' worth 39% ' results new.json E2398
+expect_line ' worth 40% ' results new.json E2399
+
 # A report that can't be written isn't a success.
 if [ -w /dev/full ]; then
   code=0
