@@ -138,8 +138,12 @@ These are proved of the library's answers, for every history that it accepts. Th
 
 - **Totals.** A player has one result for each event that they finished, and no others. Their total
   is the sum of their best `best_results`, after fading, from the events that have ended.
-- **Values.** An event's value is the base plus its players' bands on the day before it began. No
-  absence changes it, and nor does any other event that hadn't ended by then.
+- **Values.** An event's value is the base plus what its players add on the day before it began, and
+  its payouts show just those amounts. No absence changes it, nor does a protected player who isn't
+  entered, and nor does any other event that hadn't ended by then.
+- **Newcomers.** A player adds their band, unless they'd finished fewer than `events` events by then.
+  Such a newcomer adds the smaller of `percent` and their band. That's always `percent` if a band
+  from 0 points adds at least as much.
 - **Ties.** Tied players get equal shares, which add up to exactly the points for their places at
   the event's value.
 - **Extra results.** Adding an event, or adding players below all who finished one, lowers nobody's
@@ -190,13 +194,15 @@ The proofs stop here:
   tested on generated seasons.
 - That a decline never leaves a playoff with more players or fewer seats, for those still in it, is
   tested on generated seasons.
+- That a championship is still accepted once its entrants or finish are recorded, with the same
+  entries spent, is tested on generated seasons.
 - Divisions, the points to defend, and the order of protected ranks, of uncounted events, of entrants
   on one rank and of level players on a championship's list are only tested, against a slow model.
 - Reading the file, its other refusals, the order of targets, the command line, rounding and all
   that's printed are tested by examples.
 
 The model is compared with each call's answers on generated seasons of up to five players and seven
-events. They vary the tables, base, bands, fading steps, divisions and limits, and have ties, events
-of several days, unplayed events, absences and protected entries. Some add a championship. A script
-runs each report on 2,400 events of 61 players, which takes under a second each. Another runs the
-sample above from a new project.
+events. They vary the tables, base, bands, newcomers' rate, fading steps, divisions and limits, and
+have ties, events of several days, unplayed events, absences and protected entries. Some add a
+championship. A script runs each report on 2,400 events of 61 players, which takes under a second
+each. Another runs the sample above from a new project.
