@@ -46,3 +46,63 @@ when the line is 157.10.
 
 Time grows with the square of one player's live results. If 70 regulars play 2,400 events and results
 never fade to 0, a report takes 14 s. With results gone after two years it takes 2 s.
+
+## 2027-01-09, second independent review, after seats and newcomers
+
+**Tried.** All six reports, rounded and exact, against a separate model on 4,000 random seasons of up
+to 12 players and 16 events, with newcomers, absences, championships, declines and playoffs: no
+differences, and the same files refused. The numbers in `newcomers` and `qualifying` at their limits,
+the calendar's ends, cut and doubled files, a link and a pipe: no panics. Seats and newcomers through
+the library, from another project. Names in other alphabets. Each gap that README.md and NOTES.md
+name. A report takes up to 15 s on 10,000 events of 60 among 20,000 players, with 500 absences.
+
+### One bug, not yet fixed
+
+1. **A Turkish name in capitals splits one player in two, with no warning.** Take the rules in
+   example/circuit.json, with one invitation, no absences and just these events:
+
+       {"name": "One", "table": "local", "first_day": "2026-12-01", "last_day": "2026-12-01",
+        "finish": [["Yılmaz"], ["Bo"]]},
+       {"name": "Two", "table": "local", "first_day": "2026-12-01", "last_day": "2026-12-01",
+        "finish": [["Bo"], ["YILMAZ"]]}
+
+   The file should be refused, as it is for "Yilmaz" and "YILMAZ", since README.md and NOTES.md say
+   that names which differ only in case are the same. Spelled one way, Yılmaz is level with Bo on
+   91.80, and invited. But `standings --on 2027-01-09` exits with 0, prints Yılmaz on 54.00 and
+   YILMAZ on 37.80, and invites only Bo. "İpek" and "ipek" split too. So do events: one that's listed
+   as both "Kış Kupası" and "KIŞ KUPASI" is counted twice, and `results` can't find the first by the
+   second spelling.
+
+### For the owner to decide
+
+The program does what README.md or NOTES.md says here, or they're silent, but a user could be hurt.
+The figures are from example/finals.json unless another file is named.
+
+1. **Should a newcomer's rate be cut to their band without a word?** This is the open question in
+   NOTES.md. In example/circuit.json, drop the band from 0 points and add `"newcomers": {"events": 2,
+   "percent": 1}`. All seven first-timers at Frostbite 2025 add 0%, so it's worth 50%, where the ticket
+   gives 57%. Nothing says that the rate wasn't used.
+2. **Should a championship's entry list go by its seats?** With `seats` 5, Hana and Gus each have a
+   seat. Enter the five who are seated, and `entries` says "no" under Invited for both. It goes by
+   `invitations` and the ranks on the eve, and so says "yes" for Eli, if he's entered after declining.
+3. **Should `target` and `entries` list the events that aren't counted,** as `standings` and `seats`
+   do? Enter Ana, Dara and Finn in Finals. On February 5, with Frostbite 2027 over but not recorded,
+   Finn is told that he needs "none" and is invited. Once it's recorded as Ben, Cleo, Hana, Gus, Ana,
+   Dara, Ivo, Finn, he needs "top 2" and isn't. Neither report warned of it.
+4. **Should a one-day absence excuse a player from `min_events`?** Cleo has too few events. Give her
+   an absence on January 2 and put her in `protected`. She takes Finn's seat, and her row shows 1 event
+   and no "(protected)" to say why, since that rank is no better than her own.
+5. **Should a protected player who goes away again have the file refused?** Give Dara a new absence
+   from February 15 to March 1. Every report is refused, even if she's in `declined`, where Ben is
+   just shown as `away`. Taking her out of `protected` mends it. A new absence that's over before the
+   event, such as January 12 to 14, is refused as well.
+6. **Should recording a finish ever have the file refused for someone who declined?** Put Zoe, who's
+   in no other event, in both `entrants` and `declined` at Finals. That's accepted. Record a finish
+   without her, and every report is refused until she's taken out of `declined`. Rule 13 in NOTES.md
+   says that the list doesn't change, but its rule on `declined` asks for this refusal.
+7. **Should "Days left" stop at a later absence?** In example/circuit.json, drop Frostbite 2027 and
+   have Dara away again from January 10 to December 31. On January 9 she's shown 1 entry left, none
+   booked and 140 days, but she's away for all of them, and a booking has the file refused.
+8. **Should more lookalikes count as one name?** "Ann-Marie" with a pasted hyphen (U+2010 or U+2011)
+   is a second player, and the two rows look the same. So are "O´Neil" with an acute accent, and
+   "ΝΙΚΟΣ" beside "Νίκος". A list of the circuit's players would stop all of these, and the bug above.
