@@ -138,12 +138,12 @@ These are proved of the library's answers, for every history that it accepts. Th
 
 - **Totals.** A player has one result for each event that they finished, and no others. Their total
   is the sum of their best `best_results`, after fading, from the events that have ended.
-- **Values.** An event's value is the base plus what its players add on the day before it began, and
-  its payouts show just those amounts. No absence changes it, nor does a protected player who isn't
-  entered, and nor does any other event that hadn't ended by then.
-- **Newcomers.** A player adds their band, unless they'd finished fewer than `events` events by then.
-  Such a newcomer adds the smaller of `percent` and their band. That's always `percent` if a band
-  from 0 points adds at least as much.
+- **Values.** An event's value is the base plus what its players add on the day before it began.
+  Once it's played, that's the base plus the Adds in its results. No absence changes it, nor does a
+  protected player who isn't entered, and nor does any other event that hadn't ended by then.
+- **Newcomers.** A newcomer at an event is a player with fewer than `events` finishes before its first
+  day. They add `percent` or their band, whichever is less, and everyone else adds their band. So the
+  rate is flat if a band from 0 points adds at least `percent`.
 - **Ties.** Tied players get equal shares, which add up to exactly the points for their places at
   the event's value.
 - **Extra results.** Adding an event, or adding players below all who finished one, lowers nobody's
@@ -158,44 +158,48 @@ These are proved of the library's answers, for every history that it accepts. Th
 - **Absences.** Every absence is that of someone in an event's finish or entrants.
 - **Protected ranks.** A protected rank is the player's on the day before their latest absence
   began. It's only used after that absence, within the days allowed and no more often than allowed.
-  At a championship, that absence had begun by the cutoff.
-  The ones shown for a date are just those in force, with their days and entries left, and how
-  many of those later events have booked. That's never more than are left. The difference is exactly
-  how many more entries the rules allow on that rank, within its days and before any later absence,
-  at events with no cutoff before its own absence began.
+  It's only used at a championship if that absence had begun by the cutoff.
+- **Bookings.** The protected ranks that are shown for a date are just those in force, with the right
+  numbers of days left, entries left and entries booked. No more are booked than are left, and the
+  rules above allow exactly the difference to be booked still. Those events have to come before the
+  player's next absence, which the days left don't allow for.
 - **Entry lists.** A list has each of the event's players, by their rank on the day before it, or by
   their protected rank if they use it and it's better. That rank alone decides the invitation. So
   only a player on a protected rank can come ahead of one with more points, and they cost nobody an
-  invitation.
+  invitation. That's so at a championship too, where a player can have a seat but not be invited.
 - **Targets.** The line is the lowest invited total in today's standings. If fewer players than
-  `invitations` have points, any points reach it. A player reaches the line exactly when their target
-  said so, provided that they finish untied, just the listed players come, and there are no other
-  new results.
+  `invitations` have points, any points reach it. On the event's last day, a player has reached that
+  line exactly if they finished where their target said, provided that they're untied, just the listed
+  players came, and there are no other new results. The line may have moved by then, so reaching it
+  doesn't promise an invitation.
 - **Seats.** A championship's list has the players, ranks, points, Events, order and statuses that
   are described above. Seats given, to play off and open add up to `seats`, and a playoff has more
   players than seats. None is open while an eligible player waits, and only a player on a protected
   rank can be ahead of one with more points.
 - **Declines.** When more players decline, nobody else loses a seat, drops from a playoff to the
   alternates or gets a higher alternate's number.
-- **Later results.** No result from an event that ends after the cutoff changes who's on the list,
-  anything in their rows, or who's ahead of whom. Nor do the championship's own entrants and finish.
+- **Later results.** No result from an event that ends after a championship's cutoff changes who's on
+  its list, anything in their rows, or who's ahead of whom. Nor do its own entrants and finish.
 
 The proofs stop here:
 
 - They're about the answers that are given. That a call doesn't panic, refuse a sound file or fail
-  to find an event is only tested.
+  to find an event is only tested. Where a rule speaks of a change, such as a decline or a new result,
+  it's proved only if the file is still accepted afterward.
 - They take names letter for letter, and prove that no two events share one and that nobody is twice
-  in a finish. Refusing two spellings of one name is only tested, on generated spellings.
+  in a finish. Refusing two spellings of one name is only tested, on generated spellings. It misses
+  the Turkish ı and İ, so "Yılmaz" and "YILMAZ" are two players.
 - The rule on extra results is proved with each tie's names left in the order they were written.
 - That reducing a fraction to lowest terms keeps its value is checked on every call. That the terms
   are then the lowest is only tested.
-- What can still be booked is proved against the rules for protected entries, with everyone's points
-  as they are. That a file with those bookings is then accepted, and with one more is refused, is
-  tested on generated seasons.
+- What can still be booked is proved with everyone's points as they are. That a file with those
+  bookings is then accepted, and with one more is refused, is tested on generated seasons.
 - That a decline never leaves a playoff with more players or fewer seats, for those still in it, is
   tested on generated seasons.
-- That a championship is still accepted once its entrants or finish are recorded, with the same
-  entries spent, is tested on generated seasons.
+- That a championship with no players yet is still accepted once its entrants or finish are recorded,
+  with the same entries spent, is tested on generated seasons. Replacing its entrants with a finish
+  can have the file refused: that happens if it leaves someone who has an absence, or is in `declined`
+  or `playoff`, in no event at all.
 - Divisions, the points to defend, and the order of protected ranks, of uncounted events, of entrants
   on one rank and of level players on a championship's list are only tested, against a slow model.
 - Reading the file, its other refusals, the order of targets, the command line, rounding and all
