@@ -106,3 +106,51 @@ The figures are from example/finals.json unless another file is named.
 8. **Should more lookalikes count as one name?** "Ann-Marie" with a pasted hyphen (U+2010 or U+2011)
    is a second player, and the two rows look the same. So are "O´Neil" with an acute accent, and
    "ΝΙΚΟΣ" beside "Νίκος". A list of the circuit's players would stop all of these, and the bug above.
+
+## 2027-01-09, third independent review, of what the second left out
+
+**Tried.** The file's syntax: repeated keys, nulls, odd numbers and dates, and other encodings. Bad
+command lines, and a file replaced while it's read. Events, absences and tied names in 200 orders.
+22,000 respellings by case or accent, across Unicode, and every control, format and space character.
+An organizer's slips, such as a wrong year or an event entered twice. Saving a history through the
+library and reading it back. No panics, and nothing wrong but the bug below. Of the respellings, only
+the second review's Turkish bug got through, and it's still there.
+
+A field of 50,000 takes under a second, whether untied, all tied or in ties of every size to 315. With
+100 fading steps and 1,200 events of 60, `fading --days 365` takes 13 s. Through the library, getting
+every event's `payouts` takes 1 s for 2,400 events, and 14 s for 9,600.
+
+### One small bug, not yet fixed
+
+1. **An unseen control character splits one player in two.** In example/circuit.json, put U+007F
+   after "Ben" in the finish of Multiball May, either as it is or as `"Ben\u007f"`. The file should be
+   refused, as it is for U+200B there, since README.md and NOTES.md say that names which differ only in
+   invisible marks are the same. Spelled one way, Ben is fourth on 157.10, and invited. But
+   `standings --on 2027-01-09` exits with 0, prints "Ben" on 103.80 and "Ben�" on 71.00, and invites
+   Finn in his place. That "�" is the only sign. All 59 control characters that aren't spaces split a
+   name, such as a stray backspace (`\b`) or U+009D from a wrong encoding. A copy of Harvest Flip with
+   U+007F after its name is counted as well, with no sign in the standings, and also costs Ben his
+   invitation. A name of only U+007F is accepted, though NOTES.md refuses one with nothing to see.
+
+### For the owner to decide
+
+The program does what README.md or NOTES.md says here, or they're silent, but a user could be hurt.
+The figures are from example/circuit.json on 2027-01-09, unless another file is named.
+
+1. **Should a finish that's dated after today get a warning?** Mistype the last day of Multiball May
+   as 2027-05-16. The standings leave it out, and Dara is invited in place of Ben. It isn't listed as
+   not counted, since it hasn't ended. A first day that's a year early passes too: Harvest Flip is then
+   worth 68% in place of 82%.
+2. **Should an event that's entered twice, under two names, get a warning?** Copy Harvest Flip as
+   "Harvest Flip 2026", with the same days and finish. Both count, and Finn takes Ben's invitation.
+3. **Should events that pay nothing end a player's time as a newcomer?** The ticket says so, but a
+   host can still pad a field. With `"newcomers": {"events": 2, "percent": 0}`, 20 first-timers add
+   nothing to Frostbite 2027, which is worth 90%. Tie them in two warm-ups on January 29, with an
+   empty table, and it's worth 130%.
+4. **Should `seats` say that its cutoff is still to come?** In example/finals.json, move the cutoff to
+   January 30. Three weeks before that, the list says `seat` and `alternate 1` just as a final one does.
+5. **Should a refusal for two spellings say where they are?** With its accent typed two ways, the whole
+   message is `"Zoë" is also spelled "Zoë"`. It names no event, and doesn't show the difference.
+6. **Should two people be able to be "Weiß" and "Weiss"?** They're refused as one name's spellings.
+7. **Should a pasted name print cleanly?** If Ana is always pasted between U+202A and U+202C, as from a
+   phone's contacts, the file is accepted, but the standings print her as "�Ana�".
