@@ -2,6 +2,7 @@
 import json
 import server/scenarios { CommandResult, run_command, write_file }
 import ./history { Absence, Event, History, Qualifying }
+import ./names { Name }
 import ./rules { FadeStep, FieldRules, Rules, Table }
 import ./samples { away, day, finals, played, protecting, sample_rules, upcoming }
 
@@ -387,6 +388,45 @@ test "a protected player who declined stays on the list once the finish is in" w
     write_file("finals.json", finals_example)
     expect run_command("standings seats.json --on 2027-01-09")
       == run_command("standings finals.json --on 2027-01-09")
+  })
+}
+
+// Writes finals.json, which is the finals example with this many seats and these entrants.
+fn write_finals(seats: Int, entrants: Str) {
+  var history = History.from_json(finals_example)
+  edit event = history.events[7]
+  event.entrants = entrants.words().map(player => Name(player))
+  edit qualifying = event.qualifying else panic("it's a championship")
+  qualifying.seats = seats
+  write_file("finals.json", json.encode(history))
+}
+
+test "a championship's entry list shows who has a seat, whatever their rank" with scenarios {
+  with_example(() => {
+    write_finals(5, "Ana Dara Finn Hana Gus")
+    expect run_command("entries finals.json Finals") == printed("""
+      Finals, 2027-02-20: worth 80% of the major table
+      Rank  Player            Division  Status
+         1  Ana               A         seat
+         1  Dara (protected)  A         seat
+         3  Finn              A         seat
+         6  Hana              B         seat
+         8  Gus               B         seat
+      """)
+
+    write_finals(4, "Ana Cleo Dara Eli Finn Gus Hana Ivo")
+    expect run_command("entries finals.json Finals") == printed("""
+      Finals, 2027-02-20: worth 92% of the major table
+      Rank  Player            Division  Status
+         1  Ana               A         seat
+         1  Dara (protected)  A         seat
+         2  Eli               A         declined
+         3  Finn              A         seat
+         5  Cleo              A         too few events
+         6  Hana              B         seat
+         8  Gus               B         alternate 1
+         -  Ivo               B         -
+      """)
   })
 }
 
