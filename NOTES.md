@@ -32,6 +32,7 @@ file refused when there's no such band?
 12. An event's value is its base plus the Adds that `results` prints.
 13. Recording a championship's entrants or finish changes neither its list of seats nor who spends
     an entry on it.
+14. A championship's entry list never disagrees with its seats.
 
 ## Other rules that a user would notice
 
@@ -72,7 +73,8 @@ file refused when there's no such band?
 - Results keep fading during an absence, and the player keeps any rank and invitation that they earn.
 - An event with no finish is listed as not counted from its last day on, even if nobody has points.
   The list ends the standings, by last day and then by name, and the exit code is still 0.
-- An entry list says who's invited, but an uninvited player's result isn't refused.
+- An entry list says who's invited, or at a championship who has a seat, but nobody's result is
+  refused for want of either.
 - A championship with no entrants is refused for that even once it's over, and by the library's
   `value` too. From its last day on, it's listed as not counted.
 - A championship's protected players needn't be entered. They're checked as entrants would be, spend

@@ -108,6 +108,10 @@ A player has `declined`, or else is `away` if an absence covers any of the event
 rank takes a real one. A level group that's too large for the seats that are left gets `playoff`.
 The rest are alternates, and level ones share a number. The last line counts seats, not players.
 
+At a championship, `entries` has Status in place of Invited. That's what `seats` prints for the
+player, or `-` if they aren't on its list. The ranks, order and divisions still go by the day before
+the event, as at any other. In the library, an entry's `admission` is an `invitation` or a `status`.
+
 A championship may have neither `entrants` nor a `finish`. Until it has one, `results`, `entries` and
 `target` refuse it. Its protected players needn't be entered, then or later, so leave them in
 `protected` when you record who came. They're checked as entrants would be, and each spends an entry,
@@ -166,7 +170,7 @@ These are proved of the library's answers, for every history that it accepts. Th
 - **Entry lists.** A list has each of the event's players, by their rank on the day before it, or by
   their protected rank if they use it and it's better. That rank alone decides the invitation. So
   only a player on a protected rank can come ahead of one with more points, and they cost nobody an
-  invitation. That's so at a championship too, where a player can have a seat but not be invited.
+  invitation. A championship's list has no invitations.
 - **Targets.** The line is the lowest invited total in today's standings. If fewer players than
   `invitations` have points, any points reach it. On the event's last day, a player has reached that
   line exactly if they finished where their target said, provided that they're untied, just the listed

@@ -49,6 +49,7 @@ pub type Standing = circuit.Standing
 pub type ProtectedRank = circuit.ProtectedRank
 pub type Payout = circuit.Payout
 pub type Entry = circuit.Entry
+pub type Admission = circuit.Admission
 pub type Defense = fading.Defense
 pub type Fade = fading.Fade
 pub type Chase = target.Chase

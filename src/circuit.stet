@@ -20,7 +20,7 @@ import ./protection {
 import ./ranking { more_points_rank_no_lower, rank_of, ranking_on, ranks_on, totals_of }
 import ./rules { Percent, Rank }
 import ./scale
-import ./seats { Candidate, Seating, are_rows_of, is_seating_of }
+import ./seats { Candidate, Seating, Status, are_rows_of, is_seating_of }
 import ./target { Chase, EventIsOver }
 
 pub type Circuit {
@@ -291,8 +291,18 @@ pub spec fn Circuit.is_equal_share(self, event: Event, player: Str, points: Frac
     == pot * @ledger.value_of(event) * points.denominator.value()
 }
 
-// `rank` is the one that the player enters on, which decides the division and the invitation.
-pub data Entry { player: Text, rank: Rank?, is_protected: Bool, division: Text?, is_invited: Bool }
+// A championship has no invitations. It goes by a player's status on its list of seats, which is
+// none if they aren't on it.
+pub type Admission = invitation(Bool) | status(Status?)
+
+// `rank` is the one that the player enters on, which decides the division and any invitation.
+pub data Entry {
+  player: Text,
+  rank: Rank?,
+  is_protected: Bool,
+  division: Text?,
+  admission: Admission,
+}
 
 // Returns an event's players by their ranks on its eve, best first. One who uses a protected rank
 // gets the better of that and their own, and comes after anyone who holds the same rank outright.
@@ -321,7 +331,7 @@ pub fn Circuit.entries(self, event_name: Str) -> List<Entry> fails UnknownEvent 
       every b in result {
         if not b.is_protected
             and @ledger.ticks_of(a.player, eve) >= @ledger.ticks_of(b.player, eve) {
-          (a.is_invited or not b.is_invited)
+          (a.admission is :invitation(true) or b.admission is not :invitation(true))
             and if b.rank is some(theirs) { a.rank is some(held) and held <= theirs }
         }
       }
@@ -330,7 +340,11 @@ pub fn Circuit.entries(self, event_name: Str) -> List<Entry> fails UnknownEvent 
 
   event = @entered_event(event_name)
   own_ranks = ranks_on(@ledger, event.eve())
-  entries = event.players().map(player => @entry(event, player, own_ranks.get(player)))
+  statuses = @statuses(event_name)
+  entries = event.players().map(player => {
+    @entry(event, player, own_ranks.get(player), statuses.get(player))
+  })
+
   prove entries.map(row => row.player) == event.field().map(player => Text(player))
   rows =
     entries.sorted_by(row => (row.rank is none, row.rank else 1, row.is_protected, row.player[..]))
@@ -338,7 +352,13 @@ pub fn Circuit.entries(self, event_name: Str) -> List<Entry> fails UnknownEvent 
   rows
 }
 
-fn Circuit.entry(self, event: Event, player: Name, own_rank: Rank?) -> Entry {
+// Returns the status of everyone on an event's list of seats, which only a championship has.
+fn Circuit.statuses(self, event_name: Str) -> Map<Text, Status> fails UnknownEvent {
+  seating = @seats(event_name) catch NoQualifying(_) { return Map() }
+  Map.of(seating.candidates, row => (row.player, row.status))
+}
+
+fn Circuit.entry(self, event: Event, player: Name, own_rank: Rank?, status: Status?) -> Entry {
   claim result.player == player
   claim if own_rank == rank_of(@ledger, player, event.first_day.day_number() - 1) {
     @is_entry_to(event, result)
@@ -351,12 +371,16 @@ fn Circuit.entry(self, event: Event, player: Name, own_rank: Rank?) -> Entry {
     rank,
     is_protected: kept is not none,
     division: @ledger.rules.division(rank),
-    is_invited: @ledger.rules.is_invited(rank),
+    admission: if event.qualifying is none {
+      :invitation(@ledger.rules.is_invited(rank))
+    } else {
+      :status(status)
+    },
   }
 }
 
 // The row has its player's rank on the eve, or the one that their latest absence protects if they
-// use that and it's better. That rank alone decides the invitation.
+// use that and it's better. That rank alone decides the invitation, except at a championship.
 pub spec fn Circuit.is_entry_to(self, event: Event, row: Entry) -> Bool {
   own = rank_of(@ledger, row.player, event.first_day.day_number() - 1)
   away = absences_of(@absences, row.player)
@@ -368,7 +392,11 @@ pub spec fn Circuit.is_entry_to(self, event: Event, row: Entry) -> Bool {
 
   row.is_protected == (kept is some(rank) and (own is not some(held) or rank < held))
     and row.rank == (if row.is_protected { kept } else { own })
-    and row.is_invited == (row.rank is some(entered) and entered <= @ledger.rules.invitations)
+    and match row.admission {
+      :invitation(is_invited) => event.qualifying is none
+        and is_invited == (row.rank is some(entered) and entered <= @ledger.rules.invitations)
+      :status(_) => event.qualifying is not none
+    }
 }
 
 // Returns what players will lose after `today` and through `last_day`, if they don't play again.

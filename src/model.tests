@@ -223,7 +223,11 @@ pub fn entries(history: History, event: Event) -> List<Entry> {
       rank: best.map(held => Rank(held)),
       is_protected: best != own,
       division: division(history, best),
-      is_invited: ranks.any(held => held <= history.rules.invitations),
+      admission: if event.qualifying is none {
+        :invitation(ranks.any(held => held <= history.rules.invitations))
+      } else {
+        :status(seating(history, event).candidates.first_where(row => row.player == player)?.status)
+      },
     }
   })
 

@@ -82,9 +82,10 @@ test "a protected rank changes nobody's points or rank" {
 
 fn Circuit.entry_list(self, event_name: Str) -> Text {
   @entries(event_name)
-    .map(
-      row => "{row.player} {row.rank else 0} {row.is_protected} {row.division else "-"} {row.is_invited}"
-    )
+    .map(row => {
+      :invitation(is_invited) = row.admission else panic("it isn't a championship")
+      "{row.player} {row.rank else 0} {row.is_protected} {row.division else "-"} {is_invited}"
+    })
     .join(", ")
 }
 

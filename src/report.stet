@@ -87,12 +87,20 @@ pub fn results(circuit: Circuit, event_name: Str, style: Style) -> Text {
 }
 
 pub fn entries(circuit: Circuit, event_name: Str) -> Text {
-  title = heading(circuit.event(event_name), circuit.value(event_name))
-  var rows: List<List<Text>> = [["Rank", "Player", "Division", "Invited"]]
+  event = circuit.event(event_name)
+  title = heading(event, circuit.value(event_name))
+  last_column = if event.qualifying is none { "Invited" } else { "Status" }
+  var rows: List<List<Text>> = [["Rank", "Player", "Division", last_column]]
   for row in circuit.entries(event_name) {
     rank = if row.rank is some(held) { "{held}" } else { "-" }
     player = marked(row.player, row.is_protected)
-    rows.push([rank, player, row.division else "-", yes_or_no(row.is_invited)])
+    admission = match row.admission {
+      :invitation(is_invited) => yes_or_no(is_invited)
+      :status(some(status)) => "{status}"
+      :status(none) => "-"
+    }
+
+    rows.push([rank, player, row.division else "-", admission])
   }
 
   title + format_table(rows, [:right])
