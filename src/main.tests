@@ -382,6 +382,10 @@ test "a protected player who declined stays on the list once the finish is in" w
           1  Finn      5%  140.00
           2  Ana      10%   98.00
           3  Hana      5%   70.00
+
+      Not counted, with no finish yet
+      Ended       Event
+      2027-01-31  Frostbite 2027
       """)
 
     // Dara's entry is still booked.
@@ -412,6 +416,10 @@ test "a championship's entry list shows who has a seat, whatever their rank" wit
          3  Finn              A         seat
          6  Hana              B         seat
          8  Gus               B         seat
+
+      Not counted, with no finish yet
+      Ended       Event
+      2027-01-31  Frostbite 2027
       """)
 
     write_finals(4, "Ana Cleo Dara Eli Finn Gus Hana Ivo")
@@ -426,6 +434,76 @@ test "a championship's entry list shows who has a seat, whatever their rank" wit
          6  Hana              B         seat
          8  Gus               B         alternate 1
          -  Ivo               B         -
+
+      Not counted, with no finish yet
+      Ended       Event
+      2027-01-31  Frostbite 2027
+      """)
+  })
+}
+
+test "a target ends with the finishes that are missing on its date" with scenarios {
+  with_example(() => {
+    write_finals(3, "Ana Dara Finn")
+    expect run_command("target finals.json Finals --on 2027-02-05") == printed("""
+      Finals, 2027-02-20: worth 70% of the major table
+      Invitation line on 2027-02-05: 120.25 points
+      Player  Without it  With a win  Finish needed
+      Ana         164.80      290.00  none
+      Finn        120.68      247.90  none
+      Dara         61.45      201.45  top 3
+      This assumes an untied finish, with every entrant there. The line may move.
+
+      Not counted, with no finish yet
+      Ended       Event
+      2027-01-31  Frostbite 2027
+      """)
+  })
+}
+
+test "the fading report ends with the finishes that are missing on its date" with scenarios {
+  with_example(() => {
+    events: List<Event> = [
+      played("Opener", 1, "Ann Bo"),
+      Event { ..upcoming("Today", 7, "Ann"), last_day: day(8) },
+      Event { ..upcoming("Tomorrow", 8, "Bo"), last_day: day(9) },
+    ]
+    expect run_small("fading small.json --on 2026-01-09 --days 10", events) == printed("""
+      Nobody has points to defend after 2026-01-09, through 2026-01-19.
+
+      Not counted, with no finish yet
+      Ended       Event
+      2026-01-09  Today
+      """)
+  })
+}
+
+test "an event's results end with the finishes that are missing on its eve" with scenarios {
+  with_example(() => {
+    events: List<Event> = [
+      upcoming("Eve", 3, "Bo"),
+      Event { ..upcoming("Same Day", 3, "Cy"), last_day: day(4) },
+      upcoming("Cup", 4, "Ann Bo"),
+    ]
+    expect run_small("results small.json Cup", events) == printed("""
+      Cup, 2026-01-05: worth 100% of the open table
+      It hasn't been played yet.
+
+      Not counted, with no finish yet
+      Ended       Event
+      2026-01-04  Eve
+      """)
+  })
+}
+
+test "no finish is missing before the calendar's first day" with scenarios {
+  with_example(() => {
+    first = Date { year: 0, month: 1, day: 1 }
+    event = Event { ..upcoming("First", 0, "Ann"), first_day: first, last_day: first }
+    expect run_small("entries small.json First", [event]) == printed("""
+      First, 0000-01-01: worth 100% of the open table
+      Rank  Player  Division  Invited
+         -  Ann     -         no
       """)
   })
 }
@@ -633,6 +711,10 @@ test "a newcomer's finishes count however old, if they ended before the first da
           1  Cy        1%   72.00
           2  Bo        1%   43.20
           3  Ann      20%    0.00
+
+      Not counted, with no finish yet
+      Ended       Event
+      2026-06-01  Unplayed
       """)
   })
 }
