@@ -1,6 +1,10 @@
 // Tests of what's printed for generated seasons that end with a championship.
 import ./history { Event, History }
-import ./sketches { Championship, Season, Sketch, as_planned, without_absent, without_refused }
+import ./model
+import ./samples { day, day_of }
+import ./sketches {
+  Championship, Season, Sketch, as_planned, last_day, without_absent, without_refused,
+}
 
 // `outcome` has the championship's players, who needn't be those who have its seats.
 data Year { season: Season, championship: Championship, outcome: Sketch, is_played: Bool }
@@ -35,4 +39,35 @@ test "a championship's entry list never disagrees with its seats" (year: Year) {
   entered = last_column(entries(circuit, "Finals"))
   expect entered.size == 1 + circuit.event("Finals").players().size
   for player, cell in entered { expect cell == (seated.get(player) else "-") }
+}
+
+// Expects a report to end with the events that had no finish by a day, or with no list if none did.
+fn expect_missing_finishes(report: Str, history: History, on: Int) {
+  rows = model.not_counted(history, on).map(event => "{event.last_day}  {event.name}\n")
+  (_, list) = report.cut_text("\n\nNot counted, with no finish yet\nEnded       Event\n")
+  if rows.is_empty() { expect list is none } else { expect list == rows.join("") }
+}
+
+test "every report lists the finishes that are missing on the date that it goes by" (year: Year) {
+  history = year.history() else return
+  circuit = Circuit.replay(history)
+  for on in -1..=last_day {
+    expect_missing_finishes(standings(circuit, day(on), :rounded), history, on)
+    expect_missing_finishes(fading(circuit, day(on), day(on + 3), :rounded), history, on)
+  }
+
+  for event in history.events {
+    eve = day_of(event.first_day) - 1
+    expect_missing_finishes(results(circuit, event.name, :rounded), history, eve)
+    expect_missing_finishes(entries(circuit, event.name), history, eve)
+    if event.qualifying is some(qualifying) {
+      cutoff = day_of(qualifying.cutoff)
+      expect_missing_finishes(seats(circuit, event.name, :rounded), history, cutoff)
+    }
+
+    // A target can be asked for until the event is over.
+    for on in -1..day_of(event.last_day) + Int(not event.is_played()) {
+      expect_missing_finishes(target(circuit, event.name, day(on), :rounded), history, on)
+    }
+  }
 }
