@@ -33,6 +33,7 @@ file refused when there's no such band?
 13. Recording a championship's entrants or finish changes neither its list of seats nor who spends
     an entry on it.
 14. A championship's entry list never disagrees with its seats.
+15. Every report lists each event that had ended, without a finish, by the date that it goes by.
 
 ## Other rules that a user would notice
 
@@ -52,7 +53,7 @@ file refused when there's no such band?
 - A target holds today's line fixed, though rivals will win points at the same event. The player's
   own results do fade until the event ends.
 - A finish that's needed is an untied one, and assumes that all the listed entrants come. Every
-  target report ends by saying so, and that the line may move.
+  target report says so under its table, and that the line may move.
 - `fading` and `target` use only results that were in by their date, also to tell who's a newcomer.
   `entries` and `results` use the whole file, so for an event that's still to come they assume no
   other results before it.
@@ -72,7 +73,7 @@ file refused when there's no such band?
   entries are lost.
 - Results keep fading during an absence, and the player keeps any rank and invitation that they earn.
 - An event with no finish is listed as not counted from its last day on, even if nobody has points.
-  The list ends the standings, by last day and then by name, and the exit code is still 0.
+  The list ends each report, by last day and then by name, and the exit code is still 0.
 - An entry list says who's invited, or at a championship who has a seat, but nobody's result is
   refused for want of either.
 - A championship with no entrants is refused for that even once it's over, and by the library's

@@ -27,8 +27,11 @@ The last one prints the finish that each entrant needs:
     This assumes an untied finish, with every entrant there. The line may move.
 
 Under the standings are the protected ranks that are in force. `Booked` is how many of a player's
-`Entries left` already go to later events, so only the difference can still be booked. Last come
-any events that have ended but have no finish yet. The standings don't count them, so look there
+`Entries left` already go to later events, so only the difference can still be booked.
+
+Every report ends with any events that had ended, but have no finish yet, by the date that it goes
+by. That's `--on` for `standings`, `fading` and `target`, the day before the event begins for
+`entries` and `results`, and the cutoff for `seats`. The report doesn't count them, so look there
 before you send invitations.
 
 `--on` is today unless you give it, and `--days` is 90. Points are only rounded when they're

@@ -66,6 +66,12 @@ fn not_counted(circuit: Circuit, date: Date) -> Text {
   "\nNot counted, with no finish yet\n" + format_table(rows, [:left, :left])
 }
 
+// Returns the list for the day before an event begins. The calendar's first day has none.
+fn not_counted_before(circuit: Circuit, event: Event) -> Text {
+  eve = event.first_day.plus_days(-1) else return ""
+  not_counted(circuit, eve)
+}
+
 // Returns the line that introduces a report on one event.
 fn heading(event: Event, value: Nat) -> Text {
   line = "{event.name}, {event.first_day}: worth {value}% of the {event.table} table"
@@ -73,17 +79,23 @@ fn heading(event: Event, value: Nat) -> Text {
 }
 
 pub fn results(circuit: Circuit, event_name: Str, style: Style) -> Text {
-  title = heading(circuit.event(event_name), circuit.value(event_name))
-  payouts = circuit.payouts(event_name)
-  if payouts.is_empty() { return title + "It hasn't been played yet.\n" }
+  event = circuit.event(event_name)
+  heading(event, circuit.value(event_name))
+    + payouts(circuit, event_name, style)
+    + not_counted_before(circuit, event)
+}
+
+fn payouts(circuit: Circuit, event_name: Str, style: Style) -> Text {
+  paid = circuit.payouts(event_name)
+  if paid.is_empty() { return "It hasn't been played yet.\n" }
 
   var rows: List<List<Text>> = [["Place", "Player", "Adds", "Points"]]
-  for row in payouts {
+  for row in paid {
     tie_mark = if row.is_tied { "=" } else { "" }
     rows.push(["{tie_mark}{row.place}", row.player, "{row.adds}%", style.show(row.points)])
   }
 
-  title + format_table(rows, [:right, :left, :right, :right])
+  format_table(rows, [:right, :left, :right, :right])
 }
 
 pub fn entries(circuit: Circuit, event_name: Str) -> Text {
@@ -103,20 +115,26 @@ pub fn entries(circuit: Circuit, event_name: Str) -> Text {
     rows.push([rank, player, row.division else "-", admission])
   }
 
-  title + format_table(rows, [:right])
+  title + format_table(rows, [:right]) + not_counted_before(circuit, event)
 }
 
 pub fn fading(circuit: Circuit, today: Date, last_day: Date, style: Style) -> Text {
   require today <= last_day
 
+  defenses(circuit, today, last_day, style) + not_counted(circuit, today)
+}
+
+fn defenses(circuit: Circuit, today: Date, last_day: Date, style: Style) -> Text {
+  require today <= last_day
+
   window = "after {today}, through {last_day}"
-  defenses = circuit.defenses(today, last_day)
-  if defenses.is_empty() { return "Nobody has points to defend {window}.\n" }
+  at_risk = circuit.defenses(today, last_day)
+  if at_risk.is_empty() { return "Nobody has points to defend {window}.\n" }
 
   var rows: List<List<Text>> = [
     ["Rank", "Player", "Points", "To defend", "Fades on", "Result", "From", "To", "Total"],
   ]
-  for row in defenses {
+  for row in at_risk {
     var lead: List<Text> = [
       "{row.rank}",
       row.player,
@@ -165,6 +183,7 @@ pub fn target(circuit: Circuit, event_name: Str, today: Date, style: Style) -> T
     + "Invitation line on {today}: {line}\n"
     + format_table(rows, [:left, :right, :right])
     + "This assumes an untied finish, with every entrant there. The line may move.\n"
+    + not_counted(circuit, today)
 }
 
 pub fn seats(circuit: Circuit, event_name: Str, style: Style) -> Text {
