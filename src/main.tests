@@ -116,6 +116,20 @@ test "protected ranks are shown under the standings, and in an entry list" with 
   })
 }
 
+test "a player who's away again from tomorrow has no days left" with scenarios {
+  with_example(() => {
+    var history = History.from_json(example)
+    history.events.retain(event => event.name != "Frostbite 2027")
+    history.absences.push(away("Dara", 374, 729))  // from January 10 to December 31, 2027
+    write_file("again.json", json.encode(history))
+    expect run_command("standings again.json --on 2027-01-09").stdout.ends_with("""
+      Rank  Player  Entries left  Booked  Days left
+         1  Dara               1       0          0
+
+      """)
+  })
+}
+
 test "the standings end with the events that are over but have no finish" with scenarios {
   with_example(() => {
     standings = run_command("standings c.json --on 2027-03-01")
@@ -281,7 +295,7 @@ test "a small circuit's standings are printed in full" with scenarios {
       == printed("""
         Standings on 2026-01-23
         {ranks}
-           1  Ann                2       1         57
+           1  Ann                2       1         17
         """)
 
     unfinished: List<Event> = [

@@ -55,6 +55,21 @@ test "the protected ranks for a date count the entries made by then" {
   expect circuit.in_force(391) == ""
 }
 
+test "the days left stop before the next absence, if that's sooner than the limit" {
+  later: List<Event> = [played("Side", 0, "Di Ed Cy"), protecting("Bo", upcoming("A", 57, "Bo"))]
+  circuit = after_cup(later, [
+    away("Ann", 10, 40),
+    away("Bo", 10, 40),
+    away("Cy", 10, 40),
+    away("Ann", 51, 400),
+    away("Bo", 66, 67),
+    away("Bo", 61, 62),
+    away("Cy", each(131, 132, 200), 210),
+  ])
+  expect circuit.in_force(50)
+    == "Ann at 1: 2 in 0 days, Bo at 3: 2 in 10 days, Cy at 5: 2 in 80 days"
+}
+
 fn Circuit.bookings(self, on: Int) -> Text {
   @protected_ranks(day(on))
     .map(row => "{row.player}: {row.booked} of {row.entries_left}")
