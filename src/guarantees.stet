@@ -128,6 +128,33 @@ pub proof fn unbooked_entries_can_be_booked(
   )
 }
 
+// From a row's date on, a booking is in time for its protected rank on just the days that it has
+// left. Its player doesn't go away on any of them.
+pub proof fn days_left_can_be_booked(
+  circuit: Circuit,
+  date: Date,
+  row: ProtectedRank,
+  booking: Event,
+) {
+  spec away = absences_of(circuit.absences, row.player)
+  spec limits = circuit.ledger.rules.protection
+  spec last_day = date.day_number() + row.days_left
+
+  require circuit.is_in_force(row, date)
+
+  claim if booking.protected.size == 1
+      and booking.protects(row.player)
+      and booking.qualifying is none
+      and booking.first_day >= date {
+    protection.are_entries_in_time([booking], row.player, away, date, limits.within_days)
+      == (booking.first_day.day_number() <= last_day)
+  }
+
+  claim every absence in away {
+    absence.first_day <= date or absence.first_day.day_number() > last_day
+  }
+}
+
 // An event that has ended is either listed as not counted, and then nobody's total has a result
 // from it, or it isn't, and then all of its players' do.
 pub proof fn ended_event_is_counted_or_listed(circuit: Circuit, date: Date, event: Event) {

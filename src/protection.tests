@@ -1,7 +1,8 @@
 import ./circuit { Circuit }
-import ./history { Qualifying }
+import ./history { History, Qualifying }
 import ./names { Name }
 import ./samples { away, day, finals, played, protecting, sample_history, upcoming }
+import ./sketches { Few, Short, Window }
 
 // Ann and Bo are first and second on day 0, and have no points left by day 200.
 fn after_cup(later: List<Event>, absences: List<Absence>) -> Circuit {
@@ -68,6 +69,41 @@ test "the days left stop before the next absence, if that's sooner than the limi
   ])
   expect circuit.in_force(50)
     == "Ann at 1: 2 in 0 days, Bo at 3: 2 in 10 days, Cy at 5: 2 in 80 days"
+}
+
+// Returns a player's absences from day 1 on, given how long each lasts and how long they're back.
+fn in_turn(player: Name, spells: [(Few, Window)]) -> List<Absence> {
+  var absences = List<Absence>(), first = 1
+  for (days_away, days_back) in spells {
+    absences.push(away(player, first, first + days_away - 1))
+    first += days_away + days_back
+  }
+
+  absences
+}
+
+test "an entry can be booked on each of the days left, and not on the next" (
+  anns: Short<(Few, Window)>,
+  bos: Short<(Few, Window)>,
+  within_days: Window,
+) {
+  absences = in_turn("Ann", anns) + in_turn("Bo", bos).reversed()
+  var history = sample_history([played("Cup", 0, "Ann Bo")], absences)
+  history.rules.protection.within_days = within_days
+  circuit = Circuit.replay(history)
+  for on in 0..50 {
+    for row in circuit.protected_ranks(day(on)) {
+      for wait in 0..=row.days_left + 1 {
+        booking = protecting(row.player, upcoming("Extra", on + wait, row.player))
+        booked = History { ..history, events: history.events + [booking] }
+        if wait <= row.days_left {
+          expect Circuit.replay(booked) succeeds
+        } else {
+          expect Circuit.replay(booked) fails
+        }
+      }
+    }
+  }
 }
 
 fn Circuit.bookings(self, on: Int) -> Text {
