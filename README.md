@@ -27,7 +27,8 @@ The last one prints the finish that each entrant needs:
     This assumes an untied finish, with every entrant there. The line may move.
 
 Under the standings are the protected ranks that are in force. `Booked` is how many of a player's
-`Entries left` already go to later events, so only the difference can still be booked.
+`Entries left` already go to later events, so only the difference can still be booked. `Days left`
+stop at the day before the player's next absence begins, if that's sooner than `within_days` allows.
 
 Every report ends with any events that had ended, but have no finish yet, by the date that it goes
 by. That's `--on` for `standings`, `fading` and `target`, the day before the event begins for
@@ -168,8 +169,8 @@ These are proved of the library's answers, for every history that it accepts. Th
   It's only used at a championship if that absence had begun by the cutoff.
 - **Bookings.** The protected ranks that are shown for a date are just those in force, with the right
   numbers of days left, entries left and entries booked. No more are booked than are left, and the
-  rules above allow exactly the difference to be booked still. Those events have to come before the
-  player's next absence, which the days left don't allow for.
+  rules above allow exactly the difference to be booked still. A booking from that date on is in
+  time for that rank on just the days that are left, and no absence of the player begins on any of them.
 - **Entry lists.** A list has each of the event's players, by their rank on the day before it, or by
   their protected rank if they use it and it's better. That rank alone decides the invitation. So
   only a player on a protected rank can come ahead of one with more points, and they cost nobody an

@@ -119,6 +119,7 @@ pub fn Circuit.not_counted(self, date: Date) -> List<Event> {
 }
 
 // `booked` is how many of `entries_left` go to events that begin after the date, played or not.
+// `days_left` stops before the player's next absence.
 pub data ProtectedRank {
   player: Text,
   rank: Rank,
@@ -148,7 +149,7 @@ pub fn Circuit.protected_ranks(self, date: Date) -> List<ProtectedRank> {
         rank,
         entries_left,
         booked: protection.booked(date),
-        days_left: protection.days_left(date),
+        days_left: @protections.days_left(protection, date),
       })
     }
   }
@@ -163,11 +164,18 @@ pub spec fn Circuit.is_in_force(self, row: ProtectedRank, date: Date) -> Bool {
   away = absences_of(@absences, row.player)
   at = latest_of(away, date) else return false
   back_for = date.day_number() - away[at].last_day.day_number()
+  usual = limits.within_days - back_for
+  days_left = if away.first_where(each => each.first_day > date) is some(next) {
+    min(usual, next.first_day.day_number() - 1 - date.day_number())
+  } else {
+    usual
+  }
+
   entered = entries_on(@events, row.player, away, at)
   used = entered.count(first_day => first_day <= date)
   kept_rank(@ledger, away[at]) == row.rank
     and back_for >= 1
-    and row.days_left == limits.within_days - back_for >= 0
+    and row.days_left == days_left >= 0
     and row.entries_left == limits.entries - used > 0
     and row.booked == entered.count(first_day => first_day > date)
 }

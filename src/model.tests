@@ -178,12 +178,18 @@ fn protected_rank(history: History, player: Str, on: Int) -> ProtectedRank? {
       and absence_by(history, player, day_of(event.first_day)) == absence
   })
 
+  var days_left = 0
+  while back_for + days_left < limits.within_days
+      and absence_by(history, player, on + days_left + 1) == absence {
+    days_left += 1
+  }
+
   ProtectedRank {
     player,
     rank: try rank(history, player, day_of(absence.first_day) - 1),
     entries_left: try Size.of(limits.entries - used),
     booked,
-    days_left: limits.within_days - back_for,
+    days_left,
   }
 }
 

@@ -33,8 +33,8 @@ pub fn Protection.new(take absence: Absence, rank: Rank?, limits: ProtectionRule
   Protection { absence, rank, limits, entered: [] }
 }
 
-// Returns how many days after `date` the rank can still be used, which is negative if it's expired.
-pub fn Protection.days_left(self, date: Date) -> Int {
+// Returns how many days after `date` the rank's time limit is, which is negative if it's expired.
+fn Protection.days_to_limit(self, date: Date) -> Int {
   require date > @absence.last_day
 
   @limits.within_days - days_between(@absence.last_day, date)
@@ -44,7 +44,7 @@ pub fn Protection.days_left(self, date: Date) -> Int {
 pub fn Protection.refusal(self, date: Date) -> Refusal? {
   if date <= @absence.last_day { return :not_back }
   if @rank is none { return :was_unranked }
-  if @days_left(date) < 0 { return :expired }
+  if @days_to_limit(date) < 0 { return :expired }
   none
 }
 
@@ -127,6 +127,17 @@ fn rank_before(ledger: Ledger, absence: Absence) -> Rank? {
 // Returns the protection from a player's latest absence. Going away again ends the one before.
 pub fn Protections.latest(self, player: Str, date: Date) -> edit Protection? {
   (try @by_player.get(player)).last_where(each => each.absence.first_day <= date)
+}
+
+// Returns how many days after `date` a protection can still be used: until its time limit, or the
+// day before its player goes away again if that's sooner.
+pub fn Protections.days_left(self, protection: Protection, date: Date) -> Int {
+  require date > protection.absence.last_day
+
+  usual = protection.days_to_limit(date)
+  own = @by_player.get(protection.absence.player) else panic("it's one of these protections")
+  next = own.first_where(each => each.absence.first_day > date) else return usual
+  min(usual, days_between(date, next.absence.first_day) - 1)
 }
 
 // Returns the protected rank that a player claims at an event, if it's better than their own.
