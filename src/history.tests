@@ -54,6 +54,14 @@ test "a name that's typed with a curly apostrophe doesn't make a second player" 
   expect history.check() fails Problem.two_spellings("O'Neil", "O\u{2019}Neil")
 }
 
+test "a Turkish name in capitals doesn't make a second player or a second event" {
+  (first, second) = each(("Yılmaz", "YILMAZ"), ("İpek", "ipek"), ("Yılmaz", "Yilmaz"))
+  expect verdict([played("One", 5, "{first} Bo"), played("Two", 5, "Bo {second}")])
+    == "\"{first}\" is also spelled \"{second}\""
+  expect verdict([played("Kış Kupası", 5, "Bo"), played("KIŞ KUPASI", 5, "Bo")])
+    == "two events are named KIŞ KUPASI"
+}
+
 test "a refusal shows the characters in a name that can't be seen" {
   cup = played("Cup", 5, "Ann Bo")
   expect verdict([cup], [away("Bo\u{a0}", 7, 8)]) == `"Bo" is also spelled "Bo<U+00A0>"`

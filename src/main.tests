@@ -76,6 +76,18 @@ test "an event can be asked for with any apostrophe" with scenarios {
   })
 }
 
+test "an event can be asked for with any kind of i" with scenarios {
+  with_example(() => {
+    events: List<Event> = [played("İzmir Kış Kupası", 4, "Yılmaz Bo")]
+    expect run_small(`results small.json "izmir KIŞ KUPASI"`, events) == printed("""
+      İzmir Kış Kupası, 2026-01-05: worth 100% of the open table
+      Place  Player  Adds  Points
+          1  Yılmaz    0%  100.00
+          2  Bo        0%   60.00
+      """)
+  })
+}
+
 test "an event's results show its value and its ties" with scenarios {
   with_example(() => {
     expect run_command(`results c.json "Spring Tilt"`) == printed("""
