@@ -5,11 +5,23 @@ import ./samples { away, played, sample_history, upcoming }
 
 // A reader can tell any two of these apart.
 table Reading | words: Str {
-  plain       | "Zoe van Lee"
-  accented    | "Zo\u{e9} van Lee"
-  joined      | "Zoe vanLee"
-  quoted      | "Zoe 'van' Lee"
-  backticked  | "Zoe `van` Lee"
+  plain       | "Zoe van Lin"
+  accented    | "Zo\u{e9} van Lin"
+  dotted      | "\u{17b}oe van Lin"
+  dot_below   | "Zoe van Li\u{323}n"
+  joined      | "Zoe vanLin"
+  quoted      | "Zoe 'van' Lin"
+  backticked  | "Zoe `van` Lin"
+}
+
+table LetterI     | typed: Str {
+  small           | "i"
+  capital         | "I"
+  dotless         | "\u{131}"
+  dotted_capital  | "\u{130}"
+  small_and_dot   | "i\u{307}"
+  capital_and_dot | "I\u{307}"
+  dotless_and_dot | "\u{131}\u{307}"
 }
 
 table Apostrophe | char: Char {
@@ -43,6 +55,7 @@ table Mark         | char: Char {
 // `gap` is what stands between the words, if it isn't one space.
 data Typed {
   reading: Reading,
+  letter_i: LetterI,
   is_upper: Bool,
   has_separate_accents: Bool,
   apostrophes: (Apostrophe, Apostrophe),
@@ -61,7 +74,7 @@ fn with_marks(text: Str, marks: [(u8, Mark)]) -> Text {
 }
 
 fn Typed.name(self) -> Name {
-  var text = Text(@reading.words)
+  var text = @reading.words.replace("i", @letter_i.typed)
   text = text.replace("'van'", "{@apostrophes.0.char}van{@apostrophes.1.char}")
   if @is_upper { text = unicode.upper(text) }
   if @has_separate_accents { text = unicode.nfd(text) }
@@ -109,6 +122,24 @@ test "an event is found by just the names that read like its own" (own: Typed, a
 
 test "an apostrophe counts even where it's one character with its letter" (apostrophe: Apostrophe) {
   expect name_key("Flip \u{149} Tilt") == name_key("Flip {apostrophe.char}n Tilt")
+}
+
+fn chars_where(is_wanted: fn(Char) -> Bool) -> List<Char> {
+  var found = List<Char>()
+  for code in 0..=0x10ffff {
+    if Char.of(u32(code)) is some(char) and is_wanted(char) { found.push(char) }
+  }
+
+  found
+}
+
+test "every letter in Unicode is the same in each of its cases" {
+  for char in chars_where(each => unicode.is_upper(each) or unicode.is_lower(each)) {
+    letter = "{char}"
+    for recased in [unicode.upper(letter), unicode.lower(letter), "{unicode.title_char(char)}"] {
+      expect name_key(recased) == name_key(letter)
+    }
+  }
 }
 
 test "a name with nothing to see is blank" (blanks: List<Blank>, marks: List<(u8, Mark)>) {
