@@ -34,6 +34,7 @@ file refused when there's no such band?
     an entry on it.
 14. A championship's entry list never disagrees with its seats.
 15. Every report lists each event that had ended, without a finish, by the date that it goes by.
+16. Names that differ only in case or invisible marks never become two players or two events.
 
 ## Other rules that a user would notice
 
@@ -93,4 +94,5 @@ file refused when there's no such band?
   or a higher band adds less.
 - Two names are the same if they differ only in case, in how an accent was typed, in invisible marks,
   in the kind or amount of space around their words, or in which of U+0027, U+2018, U+2019 and
-  U+02BC is their apostrophe. A name with nothing to see is refused.
+  U+02BC is their apostrophe. I, i, ı and İ are one letter, with or without a separate dot above
+  (U+0307). A name with nothing to see is refused.

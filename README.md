@@ -71,6 +71,7 @@ short.
 
 Spell each player's name one way. A file is refused if it has two spellings that differ only in
 case, spacing, invisible marks, or how an accent or an apostrophe was typed, as O'Neil and O’Neil do.
+I, i, ı and İ count as one letter, however the dot is typed, so Yılmaz can't be beside Yilmaz.
 An event can be asked for by any such spelling. **Other misspellings still make a different player,**
 with no warning, so "ONeil" in a finish takes that result away from O'Neil.
 
@@ -195,8 +196,8 @@ The proofs stop here:
   to find an event is only tested. Where a rule speaks of a change, such as a decline or a new result,
   it's proved only if the file is still accepted afterward.
 - They take names letter for letter, and prove that no two events share one and that nobody is twice
-  in a finish. Refusing two spellings of one name is only tested, on generated spellings. It misses
-  the Turkish ı and İ, so "Yılmaz" and "YILMAZ" are two players.
+  in a finish. Refusing two spellings of one name is only tested, on generated spellings and on
+  every letter that has a case.
 - The rule on extra results is proved with each tie's names left in the order they were written.
 - That reducing a fraction to lowest terms keeps its value is checked on every call. That the terms
   are then the lowest is only tested.

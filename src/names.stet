@@ -7,21 +7,35 @@ fn is_visible(char: Char) -> Bool {
   not char.is_space() and not unicode.is_default_ignorable(char)
 }
 
-// Two names have one key if they differ only in case, in how an accent or an apostrophe was typed,
-// in invisible marks, or in the kind or amount of space around their words.
+// Two names have one key if they differ only in case, in how an accent, an apostrophe or an i was
+// typed, in invisible marks, or in the kind or amount of space around their words.
 pub fn name_key(name: Str) -> Text {
   var unmarked = ""
   for char in name.chars {
     if not unicode.is_default_ignorable(char) { unmarked.push_char(char) }
   }
 
-  // Apostrophes come last, since folding the case of U+0149 gives one.
   var key = unicode.name_key(unicode.words(unmarked).join(" "))
+  if key.is_ascii() { return key }
+
+  // Apostrophes come after the case is folded, since folding U+0149 gives one.
   for apostrophe in ["\u{2018}", "\u{2019}", "\u{2bc}"] {
     if key.contains(apostrophe) { key = key.replace(apostrophe, "'") }
   }
 
-  key
+  with_plain_i(key)
+}
+
+// Turkish pairs I with ı and İ with i, so in a key all four are i. A dot above one is dropped, even
+// if another accent comes between them.
+fn with_plain_i(key: Str) -> Text {
+  var plain = "", is_on_i = false
+  for char in unicode.nfd(key.replace("ı", "i")).chars {
+    if unicode.category(char) is not :nonspacing_mark { is_on_i = char == 'i' }
+    if not (is_on_i and char == '\u{307}') { plain.push_char(char) }
+  }
+
+  plain
 }
 
 // Returns a name with its invisible marks and odd spaces written out, as in "Ann<U+00A0>Lee", so
