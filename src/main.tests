@@ -67,6 +67,21 @@ test "a misspelled absence is refused" with scenarios {
   })
 }
 
+test "a control character doesn't make a second player or a second event" with scenarios {
+  with_example(() => {
+    ben = each("Ben\u{7f}", `Ben\u007f`)
+    write_file("ben.json", example.replace(`[["Ben"], ["Hana"]`, "[[\"{ben}\"], [\"Hana\"]"))
+    expect run_command("standings ben.json") == refused(1, `"Ben" is also spelled "Ben<U+007F>"`)
+
+    write_file("twice.json", example.replace("Last Ball", `Harvest\u009d Flip\b`))
+    expect run_command("standings twice.json")
+      == refused(1, "two events are named Harvest<U+009D> Flip<U+0008>")
+
+    write_file("blank.json", example.replace("Last Ball", `\u007f`))
+    expect run_command("standings blank.json") == refused(1, `"events[5].name": can't be blank`)
+  })
+}
+
 test "an event can be asked for with any apostrophe" with scenarios {
   with_example(() => {
     write_file("bo.json", example.replace("Frostbite 2027", "Bo\u{2019}s Open"))
