@@ -50,6 +50,11 @@ table Mark         | char: Char {
   isolate_end      | '\u{2069}'
   joiner           | '\u{200d}'
   variation        | '\u{fe0f}'
+  null             | '\u{0}'
+  backspace        | '\u{8}'
+  unit_separator   | '\u{1f}'
+  delete           | '\u{7f}'
+  wrong_encoding   | '\u{9d}'
 }
 
 // `gap` is what stands between the words, if it isn't one space.
@@ -144,4 +149,13 @@ test "every letter in Unicode is the same in each of its cases" {
 
 test "a name with nothing to see is blank" (blanks: List<Blank>, marks: List<(u8, Mark)>) {
   expect Name.of(with_marks(text_of(blanks), marks)) is none
+}
+
+test "every control character is a space, or else an invisible mark" {
+  for char in chars_where(each => each is '\u{0}'..='\u{1f}' | '\u{7f}'..='\u{9f}') {
+    reading = if char is '\t'..='\r' | '\u{85}' { "Ann Lee" } else { "AnnLee" }
+    expect name_key("{char}Ann{char}Lee{char}") == name_key(reading)
+    expect spelled_out("Ann{char}") == "Ann<U+00{Int(char).hex(2).upper_ascii()}>"
+    expect Name.of("{char}") is none
+  }
 }
