@@ -95,4 +95,5 @@ file refused when there's no such band?
 - Two names are the same if they differ only in case, in how an accent was typed, in invisible marks,
   in the kind or amount of space around their words, or in which of U+0027, U+2018, U+2019 and
   U+02BC is their apostrophe. I, i, ı and İ are one letter, with or without a separate dot above
-  (U+0307). A name with nothing to see is refused.
+  (U+0307). Every control character that isn't a space is an invisible mark. A name with nothing to
+  see is refused.

@@ -196,8 +196,8 @@ The proofs stop here:
   to find an event is only tested. Where a rule speaks of a change, such as a decline or a new result,
   it's proved only if the file is still accepted afterward.
 - They take names letter for letter, and prove that no two events share one and that nobody is twice
-  in a finish. Refusing two spellings of one name is only tested, on generated spellings and on
-  every letter that has a case.
+  in a finish. Refusing two spellings of one name is only tested, on generated spellings, on
+  every letter that has a case and on every control character.
 - The rule on extra results is proved with each tie's names left in the order they were written.
 - That reducing a fraction to lowest terms keeps its value is checked on every call. That the terms
   are then the lowest is only tested.

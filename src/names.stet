@@ -3,8 +3,10 @@ import unicode
 
 pub type Name = Text where it.chars.any(is_visible), "can't be blank"
 
-fn is_visible(char: Char) -> Bool {
-  not char.is_space() and not unicode.is_default_ignorable(char)
+fn is_visible(char: Char) -> Bool { not char.is_space() and not is_invisible_mark(char) }
+
+fn is_invisible_mark(char: Char) -> Bool {
+  unicode.is_default_ignorable(char) or (unicode.category(char) is :control and not char.is_space())
 }
 
 // Two names have one key if they differ only in case, in how an accent, an apostrophe or an i was
@@ -12,7 +14,7 @@ fn is_visible(char: Char) -> Bool {
 pub fn name_key(name: Str) -> Text {
   var unmarked = ""
   for char in name.chars {
-    if not unicode.is_default_ignorable(char) { unmarked.push_char(char) }
+    if not is_invisible_mark(char) { unmarked.push_char(char) }
   }
 
   var key = unicode.name_key(unicode.words(unmarked).join(" "))
