@@ -175,7 +175,8 @@ These are proved of the library's answers, for every history that it accepts. Th
 - **Entry lists.** A list has each of the event's players, by their rank on the day before it, or by
   their protected rank if they use it and it's better. That rank alone decides the invitation. So
   only a player on a protected rank can come ahead of one with more points, and they cost nobody an
-  invitation. A championship's list has no invitations.
+  invitation. At a championship there are no invitations, and each player has exactly their status on
+  its list of seats, or none if they aren't on it.
 - **Targets.** The line is the lowest invited total in today's standings. If fewer players than
   `invitations` have points, any points reach it. On the event's last day, a player has reached that
   line exactly if they finished where their target said, provided that they're untied, just the listed

@@ -321,6 +321,13 @@ pub fn Circuit.entries(self, event_name: Str) -> List<Entry> fails UnknownEvent 
       and every row in result { @is_entry_to(event, row) }
   }
 
+  // A championship's entry list never disagrees with its seats.
+  claim if succeeds and @seats(event_name) returns seating {
+    every row in result {
+      row.admission is :status(status) and seating.gives(row.player, status)
+    }
+  }
+
   claim if succeeds {
     every later in 0..result.size {
       every earlier in 0..later {
@@ -362,6 +369,10 @@ pub fn Circuit.entries(self, event_name: Str) -> List<Entry> fails UnknownEvent 
 
 // Returns the status of everyone on an event's list of seats, which only a championship has.
 fn Circuit.statuses(self, event_name: Str) -> Map<Text, Status> fails UnknownEvent {
+  claim if succeeds and @seats(event_name) returns seating {
+    every player: Text { seating.gives(player, result.get(player)) }
+  }
+
   seating = @seats(event_name) catch NoQualifying(_) { return Map() }
   Map.of(seating.candidates, row => (row.player, row.status))
 }
@@ -439,6 +450,7 @@ pub fn Circuit.seats(self, event_name: Str) -> Seating fails UnknownEvent | NoQu
       and result.cutoff == qualifying.cutoff
       and is_seating_of(result, @contest(event, qualifying))
       and result.accounts_for(qualifying.seats)
+      and result.candidates.all_distinct(row => row.player)
       and every player in event.protected { result.candidates.any(row => row.player == player) }
   }
 
@@ -455,6 +467,7 @@ pub fn Circuit.seats(self, event_name: Str) -> Seating fails UnknownEvent | NoQu
   qualifying = event.qualifying else fail NoQualifying { name: event.name }
   listed = contenders(@ledger, @protections, event, qualifying, @absences)
   seating = seats.fill(listed, qualifying)
+  prove seating.candidates.map(row => row.player) == listed.map(row => row.player)
   proof protected_are_listed(self, event, qualifying, listed, seating.candidates)
   proof points_decide_the_rest(@contest(event, qualifying), listed, seating.candidates)
   seating

@@ -144,6 +144,14 @@ pub spec fn Candidate.has_figures_of(self, other: Candidate) -> Bool {
     and other.points.is_at_least(@points)
 }
 
+// The list has the player with just this status, or it's none and they aren't on the list.
+pub spec fn Seating.gives(self, player: Str, status: Status?) -> Bool {
+  (status is not none) == @candidates.any(row => row.player == player)
+    and every row in @candidates {
+      if row.player == player { status == row.status }
+    }
+}
+
 // Every seat is given, played off or open. A playoff has more players than seats, and no seat is
 // open while an eligible player waits.
 pub spec fn Seating.accounts_for(self, seats: Int) -> Bool {
