@@ -229,6 +229,8 @@ proof fn rank_is_no_worse(a: Ledger, b: Ledger, player: Text, day: Int) {
     b_players,
     other => b.ticks_of(other, day) > b.ticks_of(player, day),
   )
+
+  // Each rank counts the players who are ahead, in its own ledger.
   prove if rank_of(a, player, day) is some(ours) {
     ours == 1 + a_players.count(other => a.ticks_of(other, day) > a.ticks_of(player, day))
   }

@@ -106,9 +106,7 @@ proof fn protected_are_listed(
   claim every player in event.protected { rows.any(row => row.player == player) }
 
   prove rows.map(row => row.player) == listed.map(row => row.player)
-  prove every player in event.protected { rows.map(row => row.player).has(player) } by {
-    prove event.protects(player)
-  }
+  prove every player in event.protected { rows.map(row => row.player).has(player) }
 }
 
 proof fn points_decide_the_rest(contest: Contest, listed: [Contender], rows: [Candidate]) {
