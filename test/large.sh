@@ -39,6 +39,13 @@ expect_line '^ +1 +Champ +1500.00 +750.00 ' fading circuit.json --on 2026-12-31 
 expect_line '^Champ +1500.00 +1500.00 +none$' target circuit.json E2399 --on 2026-12-01
 expect_line '^ +1 +Champ +1500.00 +2400 +seat$' seats circuit.json Finals
 
+# Once the finals have entrants, their entry list has the seats and any missing finish.
+lost='{"name": "Lost", "table": "open", "first_day": "2027-01-05", "last_day": "2027-01-05",'
+sed "s/^{\"name\": \"Finals\",/$lost \"entrants\": [\"P0\"]}, & \"entrants\": [\"Champ\", \"New\"],/" \
+  circuit.json > entered.json
+expect_line '^ +1 +Champ +- +seat$' entries entered.json Finals
+expect_line '^2027-01-05 +Lost$' entries entered.json Finals
+
 # Only Champ has finished 2,399 events before the last one, so the other 60 add nothing to it.
 sed 's/"base_percent": 39,/& "newcomers": {"events": 2399, "percent": 0},/' circuit.json > new.json
 expect_line ' worth 39% ' results new.json E2398
