@@ -1,14 +1,5 @@
 # Notes
 
-## Open question
-
-**What should a newcomer add when `percent` is more than their band would?** The ticket says
-`percent`, but that breaks rule 3. With `events` 2, `percent` 5 and no band at 0 points, an extra
-unpaid last place ends Cy's time as a newcomer. He then adds 0 to the next event in place of 5, and
-everyone who's paid there loses points, Cy included. So such a newcomer adds just what their band
-would. That never happens if a band from 0 points adds at least `percent`. Would you rather have the
-file refused when there's no such band?
-
 ## Rules that must always hold
 
 1. An event's value depends only on rankings from before it began, and on how many events its
@@ -31,7 +22,8 @@ file refused when there's no such band?
 11. No result from an event that ends after a championship's cutoff changes its list.
 12. An event's value is its base plus the Adds that `results` prints.
 13. Recording a championship's entrants or finish changes neither its list of seats nor who spends
-    an entry on it.
+    an entry on it. The exception is a no-show who's left in no event. That can't be told from a
+    misspelling, so their decline, playoff or absence has the file refused.
 14. A championship's entry list never disagrees with its seats.
 15. Every report lists each event that had ended, without a finish, by the date that it goes by.
 16. Names that differ only in case or invisible marks never become two players or two events.
@@ -42,8 +34,8 @@ file refused when there's no such band?
 - A field's strength goes by its players' points, and not by their rank numbers, which would break
   rule 3: a last place can lift someone else's rank, and so change what a later event is worth.
 - With `newcomers`, a player is one at an event if they've finished fewer than `events` events that
-  ended before its first day, paid or not, however old. They add `percent` in place of their band,
-  unless that's more than their band (see the open question). Nothing else sets them apart.
+  ended before its first day, paid or not, however old. They add the lesser of `percent` and
+  their band, which keeps rule 3, and no file is refused for that. Nothing else sets them apart.
 - Adding a player to an event above someone, or into a tie, takes points from other people. A later
   field may then be weaker, and pay that same player less. The owner accepts this.
 - Only a player with more than 0 points has a rank. One without is in the last division.

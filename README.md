@@ -70,10 +70,13 @@ entries are lost too. So check a returning player's rank before you approve anot
 short.
 
 Spell each player's name one way. A file is refused if it has two spellings that differ only in
-case, spacing, invisible marks, or how an accent or an apostrophe was typed, as O'Neil and O’Neil do.
-I, i, ı and İ count as one letter, however the dot is typed, so Yılmaz can't be beside Yilmaz.
-An event can be asked for by any such spelling. **Other misspellings still make a different player,**
-with no warning, so "ONeil" in a finish takes that result away from O'Neil.
+case, spacing, invisible marks such as control characters, or how an accent or an apostrophe was
+typed, as O'Neil and O’Neil do. I, i, ı and İ count as one letter, however the dot is typed, so
+Yılmaz and Yilmaz are refused too. An event can be asked for by any such spelling.
+
+**Other lookalikes and misspellings still make a different player,** with no warning. "Ann-Marie"
+with a pasted hyphen (U+2010 or U+2011) gets a second row that looks just like the first, and "ONeil"
+in a finish takes that result away from O'Neil.
 
 ## A championship's seats
 
@@ -170,8 +173,9 @@ These are proved of the library's answers, for every history that it accepts. Th
   It's only used at a championship if that absence had begun by the cutoff.
 - **Bookings.** The protected ranks that are shown for a date are just those in force, with the right
   numbers of days left, entries left and entries booked. No more are booked than are left, and the
-  rules above allow exactly the difference to be booked still. A booking from that date on is in
-  time for that rank on just the days that are left, and no absence of the player begins on any of them.
+  rules above allow exactly the difference to be booked still. From that date on, a booking at an
+  event with no cutoff is in time for that rank on just the days that are left. The player's next
+  absence begins after them.
 - **Entry lists.** A list has each of the event's players, by their rank on the day before it, or by
   their protected rank if they use it and it's better. That rank alone decides the invitation. So
   only a player on a protected rank can come ahead of one with more points, and they cost nobody an
@@ -203,7 +207,11 @@ The proofs stop here:
 - That reducing a fraction to lowest terms keeps its value is checked on every call. That the terms
   are then the lowest is only tested.
 - What can still be booked is proved with everyone's points as they are. That a file with those
-  bookings is then accepted, and with one more is refused, is tested on generated seasons.
+  bookings is then accepted, and with one more is refused, is tested on generated seasons. That it's
+  accepted with a booking on any of the days left, and refused with one on the next day, is tested on
+  generated absences.
+- That each report prints the missing finishes of its own date, and that `entries` prints the
+  statuses that `seats` does, is tested on generated seasons.
 - That a decline never leaves a playoff with more players or fewer seats, for those still in it, is
   tested on generated seasons.
 - That a championship with no players yet is still accepted once its entrants or finish are recorded,

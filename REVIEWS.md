@@ -56,7 +56,7 @@ the calendar's ends, cut and doubled files, a link and a pipe: no panics. Seats 
 the library, from another project. Names in other alphabets. Each gap that README.md and NOTES.md
 name. A report takes up to 15 s on 10,000 events of 60 among 20,000 players, with 500 absences.
 
-### One bug, not yet fixed
+### One bug, since fixed
 
 1. **A Turkish name in capitals splits one player in two, with no warning.** Take the rules in
    example/circuit.json, with one invitation, no absences and just these events:
@@ -73,10 +73,11 @@ name. A report takes up to 15 s on 10,000 events of 60 among 20,000 players, wit
    as both "Kış Kupası" and "KIŞ KUPASI" is counted twice, and `results` can't find the first by the
    second spelling.
 
-### For the owner to decide
+### For the owner to decide, all since answered
 
-The program does what README.md or NOTES.md says here, or they're silent, but a user could be hurt.
-The figures are from example/finals.json unless another file is named.
+The owner had 2, 3 and 7 changed, and kept the rest. At the time, the program did what README.md or
+NOTES.md said, or they were silent, but a user could be hurt. The figures are from
+example/finals.json unless another file is named.
 
 1. **Should a newcomer's rate be cut to their band without a word?** This is the open question in
    NOTES.md. In example/circuit.json, drop the band from 0 points and add `"newcomers": {"events": 2,
@@ -120,7 +121,7 @@ A field of 50,000 takes under a second, whether untied, all tied or in ties of e
 100 fading steps and 1,200 events of 60, `fading --days 365` takes 13 s. Through the library, getting
 every event's `payouts` takes 1 s for 2,400 events, and 14 s for 9,600.
 
-### One small bug, not yet fixed
+### One small bug, since fixed
 
 1. **An unseen control character splits one player in two.** In example/circuit.json, put U+007F
    after "Ben" in the finish of Multiball May, either as it is or as `"Ben\u007f"`. The file should be
@@ -132,7 +133,7 @@ every event's `payouts` takes 1 s for 2,400 events, and 14 s for 9,600.
    U+007F after its name is counted as well, with no sign in the standings, and also costs Ben his
    invitation. A name of only U+007F is accepted, though NOTES.md refuses one with nothing to see.
 
-### For the owner to decide
+### For the owner to decide, all since kept as they are
 
 The program does what README.md or NOTES.md says here, or they're silent, but a user could be hurt.
 The figures are from example/circuit.json on 2027-01-09, unless another file is named.
