@@ -3,7 +3,7 @@ import json
 import server/scenarios { CommandResult, run_command, write_file }
 import ./history { Absence, Event, History, Qualifying }
 import ./names { Name }
-import ./rules { FadeStep, FieldRules, Rules, Table }
+import ./rules { Band, FadeStep, FieldRules, Rules, Table }
 import ./samples { away, day, finals, played, protecting, sample_rules, upcoming }
 
 const example: Str = embed "../example/circuit.json"
@@ -780,4 +780,125 @@ test "a target tells newcomers by its date, and an entry list by the whole file"
          -  Ed      -         no
       """)
   })
+}
+
+// Runs a command on a new machine, where c.json holds this text.
+fn run_on_text(file: Str, command: Str) -> CommandResult {
+  var outcome = CommandResult {}
+  scenarios.run(main, autostart: false, files: [("c.json", file)], () => {
+    outcome = run_command(command)
+  })
+
+  outcome
+}
+
+fn run_on(history: History, command: Str) -> CommandResult {
+  run_on_text(json.encode(history), command)
+}
+
+// A result keeps half of its points after 100 days, and none after 130.
+fn quickly_fading(take events: List<Event>, take absences: List<Absence> = []) -> History {
+  fading: List<FadeStep> = [
+    FadeStep { after_days: 100, percent: 50 },
+    FadeStep { after_days: 130, percent: 0 },
+  ]
+  History {
+    rules: Rules { ..plain_rules(2, [100, 60, 40], fading), divisions: [] },
+    events,
+    absences,
+  }
+}
+
+test "a player's later drops go under the first, and a result in reserve softens them"
+    with scenarios {
+  history = quickly_fading([
+    played("One", 0, "Ann Bo Cy"),
+    played("Two", 59, "Cy Ann"),
+    played("Three", 60, "Cy Bo Ann"),
+  ])
+  expect run_on(history, "fading c.json --on 2026-04-10 --days 31") == printed("""
+    Points to defend after 2026-04-10, through 2026-05-11
+    Rank  Player  Points  To defend  Fades on    Result    From     To   Total
+       2  Ann     160.00      60.00  2026-04-11  One     100.00  50.00  110.00
+                                     2026-05-11  One      50.00   0.00  100.00
+       3  Bo      120.00      60.00  2026-04-11  One      60.00  30.00   90.00
+                                     2026-05-11  One      30.00   0.00   60.00
+    """)
+}
+
+test "an entry list marks a protected rank only if it's better than the player's own"
+    with scenarios {
+  var history = quickly_fading(
+    [
+      played("One", 0, "Ann Bo Cy"),
+      played("Two", 160, "Cy Di Ed"),
+      Event { ..upcoming("Next", 170, "Al Bo Cy Di Ed"), protected: ["Bo", "Cy"] },
+    ],
+    [away("Bo", 9, 150), away("Cy", 9, 150)],
+  )
+  history.rules.divisions = sample_rules().divisions
+  expect run_on(history, "entries c.json Next") == printed("""
+    Next, 2026-06-20: worth 100% of the open table
+    Rank  Player          Division  Invited
+       1  Cy              A         yes
+       2  Di              A         yes
+       2  Bo (protected)  A         yes
+       3  Ed              B         no
+       -  Al              B         no
+    """)
+}
+
+test "results are printed exactly, with a tie's players in the file's order" with scenarios {
+  var history = quickly_fading([played("One", 0, "Ann Bo"), played("Two", 1, "Bo Di=Ann=Cy Ed")])
+  history.rules.field.bands = [Band { from_points: 100, percent: 10 }]
+  expect run_on(history, "results c.json Two --exact") == printed("""
+    Two, 2026-01-02: worth 110% of the open table
+    Place  Player  Adds  Points
+        1  Bo        0%     110
+       =2  Di        0%  36 2/3
+       =2  Ann      10%  36 2/3
+       =2  Cy        0%  36 2/3
+        5  Ed        0%       0
+    """)
+}
+
+test "any paid place is enough while there are invitations to spare" with scenarios {
+  history = quickly_fading([played("One", 0, "Ann"), upcoming("Next", 19, "Di Cy Bo Ann")])
+  expect run_on(history, "target c.json Next --on 2026-01-05") == printed("""
+    Next, 2026-01-20: worth 100% of the open table
+    Invitation line on 2026-01-05: any points at all
+    Player  Without it  With a win  Finish needed
+    Ann         100.00      200.00  none
+    Bo            0.00      100.00  top 3
+    Cy            0.00      100.00  top 3
+    Di            0.00      100.00  top 3
+    This assumes an untied finish, with every entrant there. The line may move.
+    """)
+}
+
+test "a played event has no targets on its last day" with scenarios {
+  expect run_on(quickly_fading([played("One", 0, "Ann Bo")]), "target c.json One --on 2026-01-01")
+    == refused(1, "One is over by the end of 2026-01-01")
+}
+
+test "a control character in an event's name is replaced in a heading" with scenarios {
+  history = quickly_fading([upcoming("Spring\tCup", 90, "Ann Bo")])
+  expect run_on(history, `results c.json "spring cup"`) == printed("""
+    Spring\u{fffd}Cup, 2026-04-01: worth 100% of the open table
+    It hasn't been played yet.
+    """)
+}
+
+test "a misspelled absence is refused ahead of a misspelled decline" with scenarios {
+  qualifying = Qualifying { cutoff: day(31), seats: 1, declined: ["Anne"] }
+  history =
+    quickly_fading([played("One", 0, "Ann Bo"), finals(59, qualifying)], [away("Beau", 9, 19)])
+  expect run_on(history, "standings c.json --on 2026-01-05")
+    == refused(1, "Beau has an absence but is in no event")
+}
+
+test "another report's option is refused" with scenarios {
+  history = quickly_fading([played("One", 0, "Ann Bo")])
+  expect run_on(history, "standings c.json --on 2026-01-05 --days 30")
+    == refused(2, "unknown option --days (see --help)")
 }
