@@ -8,6 +8,7 @@ import ./src/fading
 import ./src/fraction
 import ./src/history
 import ./src/names
+import ./src/payouts
 import ./src/protection
 import ./src/rules
 import ./src/seats
@@ -47,7 +48,7 @@ pub type Hundredths = rules.Hundredths
 // A Circuit's answers.
 pub type Standing = circuit.Standing
 pub type ProtectedRank = circuit.ProtectedRank
-pub type Payout = circuit.Payout
+pub type Payout = payouts.Payout
 pub type Entry = circuit.Entry
 pub type Admission = circuit.Admission
 pub type Defense = fading.Defense

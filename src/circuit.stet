@@ -7,8 +7,9 @@ import ./contenders { Contender, Contest, contenders }
 import ./fading { Defense }
 import ./fraction { Fraction }
 import ./history { Absence, Event, History, Problem, Qualifying, are_of_players, keeps_results }
-import ./ledger { Ledger, finishers_are_counted, named_win_is_due, win_of }
+import ./ledger { Ledger, finishers_are_counted }
 import ./names { Name, name_key }
+import ./payouts { Payout }
 import ./proofs/by_the_cutoff
 import ./proofs/extra_results
 import ./proofs/fewer_rivals
@@ -18,7 +19,7 @@ import ./protection {
   Protections, Refused, absences_of, are_allowed, entries_on, kept_rank, latest_of,
 }
 import ./ranking { more_points_rank_no_lower, rank_of, ranking_on, ranks_on, totals_of }
-import ./rules { Percent, Rank }
+import ./rules { Rank }
 import ./scale
 import ./seats { Candidate, Seating, Status, are_rows_of, is_seating_of }
 import ./target { Chase, EventIsOver }
@@ -210,9 +211,6 @@ fn Circuit.entered_event(self, name: Str) -> read Event fails UnknownEvent | NoE
   event
 }
 
-// `adds` is the player's part in the event's value, and `points` is what they won, before fading.
-pub data Payout { place: Rank, is_tied: Bool, player: Text, adds: Percent, points: Fraction }
-
 // Returns the percentage of its table that an event pays. If it's still to be played, that assumes
 // that its entrants all come, and have no more results before then.
 pub fn Circuit.value(self, event_name: Str) -> Nat fails UnknownEvent | NoEntrants {
@@ -229,74 +227,15 @@ pub fn Circuit.payouts(self, event_name: Str) -> List<Payout> fails UnknownEvent
       and every row in result { @is_payout_of(event, row) }
   }
 
-  event = @entered_event(event_name)
-  var payouts = List<Payout>()
-  for at, tie in event.finish {
-    invariant payouts.size == event.finish[..at].sum(better => better.size)
-    invariant payouts.map(row => row.player)
-      == event.finish[..at].flat_map(better => better).map(name => Text(name))
-
-    // Each row is right when it's added, and is never changed.
-    invariant every row in payouts { @is_payout_of(event, row) }
-
-    place = payouts.size + 1
-    for i, player in tie {
-      invariant payouts.size == place - 1 + i
-      invariant payouts.map(row => row.player)
-        == (event.finish[..at].flat_map(better => better) + tie[..i]).map(name => Text(name))
-
-      prove event.tie_of(player) == at
-      payouts.push(Payout {
-        place,
-        is_tied: tie.size > 1,
-        player,
-        adds: @ledger.strength(player, event.eve()),
-        points: @points_won(event, player),
-      })
-    }
-  }
-
-  payouts
-}
-
-fn Circuit.points_won(self, event: Event, player: Str) -> Fraction {
-  proved require @events.has(event)
-  claim @is_equal_share(event, player, result)
-
-  won = @ledger.results.get(player)?.first_where(each => each.event == event.name)
-    else panic("every event was recorded")
-  prove @ledger.wins(player).has(win_of(won))
-  proof named_win_is_due(@ledger, @events, event, player, win_of(won))
-  points = @ledger.scale.points(won.award.worth(100))
-  spec at = event.tie_of(player) else 0
-  proof scale.share_is_equal(
-    @ledger.scale,
-    @ledger.rules.tables.get(event.table) else [],
-    @ledger.value_of(event),
-    event.finish[..at].sum(better => better.size),
-    event.finish[at].size,
-    points,
-  )
-  points
+  payouts.payouts(@ledger, @entered_event(event_name), proof_only(@events))
 }
 
 pub spec fn Circuit.is_payout_of(self, event: Event, row: Payout) -> Bool {
-  at = event.tie_of(row.player) else return false
-  row.place == 1 + event.finish[..at].sum(better => better.size)
-    and row.is_tied == (event.finish[at].size > 1)
-    and row.adds == @ledger.strength_of(row.player, event.first_day.day_number() - 1)
-    and @is_equal_share(event, row.player, row.points)
+  payouts.is_payout_of(@ledger, event, row)
 }
 
-// These points, times the number in the player's tie, are exactly what the table pays for the tie's
-// places at the event's value. The pot is in hundredths, and the value is a percentage.
 pub spec fn Circuit.is_equal_share(self, event: Event, player: Str, points: Fraction) -> Bool {
-  at = event.tie_of(player) else return false
-  tied = event.finish[at].size
-  table = @ledger.rules.tables.get(event.table) else []
-  pot = scale.pot(table, event.finish[..at].sum(better => better.size), tied)
-  points.numerator.value() * tied * 10_000
-    == pot * @ledger.value_of(event) * points.denominator.value()
+  payouts.is_equal_share(@ledger, event, player, points)
 }
 
 // A championship has no invitations. It goes by a player's status on its list of seats, which is

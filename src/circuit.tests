@@ -1,5 +1,5 @@
 import ./history { Qualifying }
-import ./rules { Band, Newcomers }
+import ./rules { Band, Newcomers, Percent }
 import ./samples { day, finals, played, sample_history, upcoming }
 
 fn Circuit.summary(self, on: Int) -> Text {

@@ -1,11 +1,12 @@
 // A slow model, which works everything out afresh from the words of SPEC.md and NOTES.md. It shares
 // the library's records, and none of its rules.
-import ./circuit { Entry, Payout, ProtectedRank, Standing }
+import ./circuit { Entry, ProtectedRank, Standing }
 import ./contenders { Obstacle }
 import ./fading { Fade }
 import ./fraction { Fraction }
 import ./history { Absence, Event, History, Qualifying }
 import ./names { Name }
+import ./payouts { Payout }
 import ./rules { Rank }
 import ./samples { day, day_of }
 import ./scale { nat }
