@@ -9,6 +9,7 @@ import ./src/fraction
 import ./src/history
 import ./src/names
 import ./src/payouts
+import ./src/protected_ranks
 import ./src/protection
 import ./src/rules
 import ./src/seats
@@ -47,7 +48,7 @@ pub type Hundredths = rules.Hundredths
 
 // A Circuit's answers.
 pub type Standing = circuit.Standing
-pub type ProtectedRank = circuit.ProtectedRank
+pub type ProtectedRank = protected_ranks.ProtectedRank
 pub type Payout = payouts.Payout
 pub type Entry = circuit.Entry
 pub type Admission = circuit.Admission

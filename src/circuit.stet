@@ -15,6 +15,7 @@ import ./proofs/extra_results
 import ./proofs/fewer_rivals
 import ./proofs/finishes
 import ./proofs/played_out
+import ./protected_ranks { ProtectedRank }
 import ./protection {
   Protections, Refused, absences_of, are_allowed, entries_on, kept_rank, latest_of,
 }
@@ -119,66 +120,16 @@ pub fn Circuit.not_counted(self, date: Date) -> List<Event> {
     .sorted_by(event => (event.last_day, event.name[..]))
 }
 
-// `booked` is how many of `entries_left` go to events that begin after the date, played or not.
-// `days_left` stops before the player's next absence.
-pub data ProtectedRank {
-  player: Text,
-  rank: Rank,
-  entries_left: Size,
-  booked: Size,
-  days_left: Int,
-}
-
 // Returns the protected ranks that are in force on `date` and have entries left, best first.
 pub fn Circuit.protected_ranks(self, date: Date) -> List<ProtectedRank> {
   claim every row: ProtectedRank { result.has(row) == @is_in_force(row, date) }
   claim every row in result { row.booked <= row.entries_left }
 
-  var found = List<ProtectedRank>()
-  for player, _ in @protections.by_player {
-    invariant every row in found { @is_in_force(row, date) }
-    invariant every row: ProtectedRank {
-      if @is_in_force(row, date) and not _rest.has(row.player) { found.has(row) }
-    }
-
-    protection = @protections.latest(player, date) else continue
-    rank = protection.rank else continue
-    entries_left = protection.entries_left(date)
-    if protection.refusal(date) is none and entries_left > 0 {
-      found.push(ProtectedRank {
-        player,
-        rank,
-        entries_left,
-        booked: protection.booked(date),
-        days_left: @protections.days_left(protection, date),
-      })
-    }
-  }
-
-  found.sorted_by(row => (row.rank, row.player[..]))
+  protected_ranks.in_force(@protections, date, proof_only(@ledger), @absences, proof_only(@events))
 }
 
-// The row is what's left of its player's latest absence at the end of `date`, and can still be
-// used.
 pub spec fn Circuit.is_in_force(self, row: ProtectedRank, date: Date) -> Bool {
-  limits = @ledger.rules.protection
-  away = absences_of(@absences, row.player)
-  at = latest_of(away, date) else return false
-  back_for = date.day_number() - away[at].last_day.day_number()
-  usual = limits.within_days - back_for
-  days_left = if away.first_where(each => each.first_day > date) is some(next) {
-    min(usual, next.first_day.day_number() - 1 - date.day_number())
-  } else {
-    usual
-  }
-
-  entered = entries_on(@events, row.player, away, at)
-  used = entered.count(first_day => first_day <= date)
-  kept_rank(@ledger, away[at]) == row.rank
-    and back_for >= 1
-    and row.days_left == days_left >= 0
-    and row.entries_left == limits.entries - used > 0
-    and row.booked == entered.count(first_day => first_day > date)
+  protected_ranks.is_in_force(@ledger, @absences, @events, row, date)
 }
 
 pub data UnknownEvent { name: Text }

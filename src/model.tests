@@ -1,12 +1,13 @@
 // A slow model, which works everything out afresh from the words of SPEC.md and NOTES.md. It shares
 // the library's records, and none of its rules.
-import ./circuit { Entry, ProtectedRank, Standing }
+import ./circuit { Entry, Standing }
 import ./contenders { Obstacle }
 import ./fading { Fade }
 import ./fraction { Fraction }
 import ./history { Absence, Event, History, Qualifying }
 import ./names { Name }
 import ./payouts { Payout }
+import ./protected_ranks { ProtectedRank }
 import ./rules { Rank }
 import ./samples { day, day_of }
 import ./scale { nat }
