@@ -4,6 +4,7 @@ pub module
 
 import ./src/circuit
 import ./src/contenders
+import ./src/entries
 import ./src/fading
 import ./src/fraction
 import ./src/history
@@ -50,8 +51,8 @@ pub type Hundredths = rules.Hundredths
 pub type Standing = circuit.Standing
 pub type ProtectedRank = protected_ranks.ProtectedRank
 pub type Payout = payouts.Payout
-pub type Entry = circuit.Entry
-pub type Admission = circuit.Admission
+pub type Entry = entries.Entry
+pub type Admission = entries.Admission
 pub type Defense = fading.Defense
 pub type Fade = fading.Fade
 pub type Chase = target.Chase

@@ -4,6 +4,7 @@ part guarantees, proofs/circuit
 import big { Nat }
 import time { Date }
 import ./contenders { Contender, Contest, contenders }
+import ./entries { Entry }
 import ./fading { Defense }
 import ./fraction { Fraction }
 import ./history { Absence, Event, History, Problem, Qualifying, are_of_players, keeps_results }
@@ -189,19 +190,6 @@ pub spec fn Circuit.is_equal_share(self, event: Event, player: Str, points: Frac
   payouts.is_equal_share(@ledger, event, player, points)
 }
 
-// A championship has no invitations. It goes by a player's status on its list of seats, which is
-// none if they aren't on it.
-pub type Admission = invitation(Bool) | status(Status?)
-
-// `rank` is the one that the player enters on, which decides the division and any invitation.
-pub data Entry {
-  player: Text,
-  rank: Rank?,
-  is_protected: Bool,
-  division: Text?,
-  admission: Admission,
-}
-
 // Returns an event's players by their ranks on its eve, best first. One who uses a protected rank
 // gets the better of that and their own, and comes after anyone who holds the same rank outright.
 pub fn Circuit.entries(self, event_name: Str) -> List<Entry> fails UnknownEvent | NoEntrants {
@@ -218,94 +206,21 @@ pub fn Circuit.entries(self, event_name: Str) -> List<Entry> fails UnknownEvent 
     }
   }
 
-  claim if succeeds {
-    every later in 0..result.size {
-      every earlier in 0..later {
-        if result[later].rank is some(worse) {
-          result[earlier].rank is some(held) and held <= worse
-        }
-      }
-    }
-  }
+  claim if succeeds { entries.are_by_rank(result) }
 
   // Nobody is ranked below, or left uninvited in favor of, a player who had no more points on the
   // eve, unless that player is on a protected rank.
   claim if succeeds {
-    eve = @event(event_name).first_day.day_number() - 1
-    every a in result {
-      every b in result {
-        if not b.is_protected
-            and @ledger.ticks_of(a.player, eve) >= @ledger.ticks_of(b.player, eve) {
-          (a.admission is :invitation(true) or b.admission is not :invitation(true))
-            and if b.rank is some(theirs) { a.rank is some(held) and held <= theirs }
-        }
-      }
-    }
+    entries.follow_points(result, @ledger, @event(event_name).first_day.day_number() - 1)
   }
 
   event = @entered_event(event_name)
-  own_ranks = ranks_on(@ledger, event.eve())
-  statuses = @statuses(event_name)
-  entries = event.players().map(player => {
-    @entry(event, player, own_ranks.get(player), statuses.get(player))
-  })
-
-  prove entries.map(row => row.player) == event.field().map(player => Text(player))
-  rows =
-    entries.sorted_by(row => (row.rank is none, row.rank else 1, row.is_protected, row.player[..]))
-  proof more_points_rank_no_lower(@ledger, event.eve())
-  rows
+  seating = event.qualifying.map(qualifying => @seating(event, qualifying))
+  entries.entries(@ledger, @protections, event, seating, @absences)
 }
 
-// Returns the status of everyone on an event's list of seats, which only a championship has.
-fn Circuit.statuses(self, event_name: Str) -> Map<Text, Status> fails UnknownEvent {
-  claim if succeeds and @seats(event_name) returns seating {
-    every player: Text { seating.gives(player, result.get(player)) }
-  }
-
-  seating = @seats(event_name) catch NoQualifying(_) { return Map() }
-  Map.of(seating.candidates, row => (row.player, row.status))
-}
-
-fn Circuit.entry(self, event: Event, player: Name, own_rank: Rank?, status: Status?) -> Entry {
-  claim result.player == player
-  claim if own_rank == rank_of(@ledger, player, event.first_day.day_number() - 1) {
-    @is_entry_to(event, result)
-  }
-
-  kept = @protections.better_rank(event, player, own_rank)
-  rank = kept else own_rank
-  Entry {
-    player,
-    rank,
-    is_protected: kept is not none,
-    division: @ledger.rules.division(rank),
-    admission: if event.qualifying is none {
-      :invitation(@ledger.rules.is_invited(rank))
-    } else {
-      :status(status)
-    },
-  }
-}
-
-// The row has its player's rank on the eve, or the one that their latest absence protects if they
-// use that and it's better. That rank alone decides the invitation, except at a championship.
 pub spec fn Circuit.is_entry_to(self, event: Event, row: Entry) -> Bool {
-  own = rank_of(@ledger, row.player, event.first_day.day_number() - 1)
-  away = absences_of(@absences, row.player)
-  kept = if event.protects(row.player) and latest_of(away, event.first_day) is some(at) {
-    kept_rank(@ledger, away[at])
-  } else {
-    none
-  }
-
-  row.is_protected == (kept is some(rank) and (own is not some(held) or rank < held))
-    and row.rank == (if row.is_protected { kept } else { own })
-    and match row.admission {
-      :invitation(is_invited) => event.qualifying is none
-        and is_invited == (row.rank is some(entered) and entered <= @ledger.rules.invitations)
-      :status(_) => event.qualifying is not none
-    }
+  entries.is_entry_to(@ledger, @absences, event, row)
 }
 
 // Returns what players will lose after `today` and through `last_day`, if they don't play again.
@@ -355,12 +270,16 @@ pub fn Circuit.seats(self, event_name: Str) -> Seating fails UnknownEvent | NoQu
 
   event = @event(event_name)
   qualifying = event.qualifying else fail NoQualifying { name: event.name }
-  listed = contenders(@ledger, @protections, event, qualifying, @absences)
-  seating = seats.fill(listed, qualifying)
+  seating = @seating(event, qualifying)
+  spec listed = contenders(@ledger, @protections, event, qualifying, @absences)
   prove seating.candidates.map(row => row.player) == listed.map(row => row.player)
   proof protected_are_listed(self, event, qualifying, listed, seating.candidates)
   proof points_decide_the_rest(@contest(event, qualifying), listed, seating.candidates)
   seating
+}
+
+fn Circuit.seating(self, event: Event, qualifying: Qualifying) -> Seating {
+  seats.fill(contenders(@ledger, @protections, event, qualifying, @absences), qualifying)
 }
 
 spec fn Circuit.contest(self, event: Event, qualifying: Qualifying) -> Contest {

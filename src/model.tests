@@ -1,7 +1,8 @@
 // A slow model, which works everything out afresh from the words of SPEC.md and NOTES.md. It shares
 // the library's records, and none of its rules.
-import ./circuit { Entry, Standing }
+import ./circuit { Standing }
 import ./contenders { Obstacle }
+import ./entries { Entry }
 import ./fading { Fade }
 import ./fraction { Fraction }
 import ./history { Absence, Event, History, Qualifying }
