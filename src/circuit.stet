@@ -1,4 +1,5 @@
-// The library's front door: replay a History once, and then ask the Circuit about any date.
+// The library's front door: replay a History once, and then ask the Circuit about any date. The
+// calls and their claims are here, and the longer ones leave their work to a module of their own.
 part guarantees, proofs/circuit
 
 import big { Nat }
@@ -9,7 +10,7 @@ import ./fading { Defense }
 import ./fraction { Fraction }
 import ./history { Absence, Event, History, Problem, Qualifying, are_of_players, keeps_results }
 import ./ledger { Ledger, finishers_are_counted }
-import ./names { Name, name_key }
+import ./names { name_key }
 import ./payouts { Payout }
 import ./proofs/by_the_cutoff
 import ./proofs/extra_results
@@ -17,13 +18,11 @@ import ./proofs/fewer_rivals
 import ./proofs/finishes
 import ./proofs/played_out
 import ./protected_ranks { ProtectedRank }
-import ./protection {
-  Protections, Refused, absences_of, are_allowed, entries_on, kept_rank, latest_of,
-}
-import ./ranking { more_points_rank_no_lower, rank_of, ranking_on, ranks_on, totals_of }
+import ./protection { Protections, Refused, absences_of, are_allowed, entries_on, latest_of }
+import ./ranking { rank_of, ranking_on, totals_of }
 import ./rules { Rank }
 import ./scale
-import ./seats { Candidate, Seating, Status, are_rows_of, is_seating_of }
+import ./seats { Candidate, Seating, are_rows_of, is_seating_of }
 import ./target { Chase, EventIsOver }
 
 pub type Circuit {
@@ -129,40 +128,6 @@ pub fn Circuit.protected_ranks(self, date: Date) -> List<ProtectedRank> {
   protected_ranks.in_force(@protections, date, proof_only(@ledger), @absences, proof_only(@events))
 }
 
-pub spec fn Circuit.is_in_force(self, row: ProtectedRank, date: Date) -> Bool {
-  protected_ranks.is_in_force(@ledger, @absences, @events, row, date)
-}
-
-pub data UnknownEvent { name: Text }
-
-pub UnknownEvent is Shown {
-  fn text(self) -> Text { "there's no event named {@name}" }
-}
-
-pub fn Circuit.event(self, name: Str) -> read Event fails UnknownEvent {
-  claim if succeeds {
-    @events.has(result) and name_key(result.name) == name_key(name)
-  }
-
-  key = name_key(name)
-  @events.first_where(event => name_key(event.name) == key) else fail UnknownEvent { name }
-}
-
-pub data NoEntrants { name: Text }
-
-pub NoEntrants is Shown {
-  fn text(self) -> Text { "{@name} has no entrants yet" }
-}
-
-// Returns an event that has entrants or a finish, which a championship may not have yet.
-fn Circuit.entered_event(self, name: Str) -> read Event fails UnknownEvent | NoEntrants {
-  claim if succeeds { result == @event(name) and result.field().size > 0 }
-
-  event = @event(name)
-  if not event.has_players() { fail NoEntrants { name: event.name } }
-  event
-}
-
 // Returns the percentage of its table that an event pays. If it's still to be played, that assumes
 // that its entrants all come, and have no more results before then.
 pub fn Circuit.value(self, event_name: Str) -> Nat fails UnknownEvent | NoEntrants {
@@ -180,14 +145,6 @@ pub fn Circuit.payouts(self, event_name: Str) -> List<Payout> fails UnknownEvent
   }
 
   payouts.payouts(@ledger, @entered_event(event_name), proof_only(@events))
-}
-
-pub spec fn Circuit.is_payout_of(self, event: Event, row: Payout) -> Bool {
-  payouts.is_payout_of(@ledger, event, row)
-}
-
-pub spec fn Circuit.is_equal_share(self, event: Event, player: Str, points: Fraction) -> Bool {
-  payouts.is_equal_share(@ledger, event, player, points)
 }
 
 // Returns an event's players by their ranks on its eve, best first. One who uses a protected rank
@@ -219,10 +176,6 @@ pub fn Circuit.entries(self, event_name: Str) -> List<Entry> fails UnknownEvent 
   entries.entries(@ledger, @protections, event, seating, @absences)
 }
 
-pub spec fn Circuit.is_entry_to(self, event: Event, row: Entry) -> Bool {
-  entries.is_entry_to(@ledger, @absences, event, row)
-}
-
 // Returns what players will lose after `today` and through `last_day`, if they don't play again.
 pub fn Circuit.defenses(self, today: Date, last_day: Date) -> List<Defense> {
   require today <= last_day
@@ -239,12 +192,6 @@ pub fn Circuit.chase(self, event_name: Str, today: Date) -> Chase
   }
 
   target.chase(@ledger, @entered_event(event_name), today)
-}
-
-pub data NoQualifying { name: Text }
-
-pub NoQualifying is Shown {
-  fn text(self) -> Text { "{@name} has no qualifying rules" }
 }
 
 // Returns who gets a championship's seats, by the standings on its cutoff.
@@ -278,8 +225,63 @@ pub fn Circuit.seats(self, event_name: Str) -> Seating fails UnknownEvent | NoQu
   seating
 }
 
+// Returns the event that has this name, in any spelling.
+pub fn Circuit.event(self, name: Str) -> read Event fails UnknownEvent {
+  claim if succeeds {
+    @events.has(result) and name_key(result.name) == name_key(name)
+  }
+
+  key = name_key(name)
+  @events.first_where(event => name_key(event.name) == key) else fail UnknownEvent { name }
+}
+
+// Returns an event that has entrants or a finish, which a championship may not have yet.
+fn Circuit.entered_event(self, name: Str) -> read Event fails UnknownEvent | NoEntrants {
+  claim if succeeds { result == @event(name) and result.field().size > 0 }
+
+  event = @event(name)
+  if not event.has_players() { fail NoEntrants { name: event.name } }
+  event
+}
+
 fn Circuit.seating(self, event: Event, qualifying: Qualifying) -> Seating {
   seats.fill(contenders(@ledger, @protections, event, qualifying, @absences), qualifying)
+}
+
+pub data UnknownEvent { name: Text }
+
+pub UnknownEvent is Shown {
+  fn text(self) -> Text { "there's no event named {@name}" }
+}
+
+pub data NoEntrants { name: Text }
+
+pub NoEntrants is Shown {
+  fn text(self) -> Text { "{@name} has no entrants yet" }
+}
+
+pub data NoQualifying { name: Text }
+
+pub NoQualifying is Shown {
+  fn text(self) -> Text { "{@name} has no qualifying rules" }
+}
+
+// The terms of the claims above, for this circuit. An importer's proofs can use the public ones.
+
+pub spec fn Circuit.is_in_force(self, row: ProtectedRank, date: Date) -> Bool {
+  protected_ranks.is_in_force(@ledger, @absences, @events, row, date)
+}
+
+pub spec fn Circuit.is_payout_of(self, event: Event, row: Payout) -> Bool {
+  payouts.is_payout_of(@ledger, event, row)
+}
+
+pub spec fn Circuit.is_equal_share(self, event: Event, player: Str, points: Fraction) -> Bool {
+  payouts.is_equal_share(@ledger, event, player, points)
+}
+
+pub spec fn Circuit.is_entry_to(self, event: Event, row: Entry) -> Bool {
+  entries.is_entry_to(@ledger, @absences, event, row)
 }
 
 spec fn Circuit.contest(self, event: Event, qualifying: Qualifying) -> Contest {
