@@ -14,6 +14,11 @@ test "a rank decides the invitation and the division" {
   expect Rules { ..rules, divisions: [] }.division(1) is none
 }
 
+test "the divisions may be left out" {
+  (others, _) = rules_json.cut_text(",\n  \"divisions\"")
+  expect json.decode_strict<Rules>(others + "}") == Rules { ..sample_rules(), divisions: [] }
+}
+
 // Tests that the sample rules are refused for this reason, once `from` is replaced with `to`.
 fn expect_refusal(from: Str, to: Str, reason: Str) {
   _ = json.decode_strict<Rules>(rules_json.replace(from, to)) catch e {

@@ -54,6 +54,16 @@ pub fn finals(on: Int, take qualifying: Qualifying, take protected: List<Name> =
   }
 }
 
+// Returns the event named Finals, to read or to edit.
+pub fn finals_in(history: History) -> edit Event {
+  history.events.first_where(event => event.name == "Finals") else panic("there are finals")
+}
+
+pub fn edit_qualifying(edit history: History, change: fn(edit Qualifying)) {
+  edit qualifying = finals_in(edit history).qualifying else panic("it's a championship")
+  change(edit qualifying)
+}
+
 pub fn away(player: Name, from: Int, through: Int) -> Absence {
   Absence { player, first_day: day(from), last_day: day(through) }
 }
