@@ -1,4 +1,5 @@
-// These tests run the real main on a simulated machine, whose date is 2027-03-01.
+// These tests run the real main on a simulated machine, whose date is 2027-03-01. They're grouped
+// by report, in the order of main's commands.
 import json
 import server/scenarios { CommandResult, run_command }
 import ./history { Absence, Event, History, Qualifying }
@@ -33,27 +34,95 @@ fn refused(exit_code: Int, message: Str) -> CommandResult {
   CommandResult { exit_code, stderr: "pinrank: {message}\n" }
 }
 
-test "standings are printed rounded, or exactly" {
-  expect run_on_text(example, "standings c.json --on 2025-01-26") == printed("""
-    Standings on 2025-01-26
-    Rank  Player  Points  Division  Invited
-       1  Dara    128.00  A         yes
-       2  Ana      89.60  A         yes
-       3  Ben      64.00  A         yes
-       4  Cleo     33.07  A         yes
-       4  Eli      33.07  A         yes
-       4  Finn     33.07  A         yes
-       7  Gus      12.80  B         no
-    """)
-  expect run_on_text(example, "standings c.json --on 2025-01-26 --exact").stdout
-    .contains("Finn    33 1/15")
-  expect run_on_text(example, "standings c.json --on 2025-01-25")
-    == printed("Nobody has points on 2025-01-25.")
+// ---- The circuits that several tests share ----
+
+// Every event pays just this table, and there are no divisions.
+fn plain_rules(best_results: Int, table: Table, fading: List<FadeStep> = []) -> Rules {
+  Rules {
+    ..sample_rules(),
+    best_results,
+    tables: Map.of_pairs([("open", table)]),
+    fading,
+    field: FieldRules { base_percent: 100, bands: [] },
+    divisions: [],
+  }
 }
+
+// There's one invitation, and a protected rank is good for three entries within 60 days.
+fn small(take events: List<Event>, take absences: List<Absence> = []) -> History {
+  rules = Rules {
+    ..plain_rules(3, [100, 60, 30], [FadeStep { after_days: 30, percent: 50 }]),
+    invitations: 1,
+    protection: ProtectionRules { entries: 3, within_days: 60 },
+  }
+
+  History { rules, events, absences }
+}
+
+// A result keeps half of its points after 100 days, and none after 130.
+fn quickly_fading(take events: List<Event>, take absences: List<Absence> = []) -> History {
+  fading: List<FadeStep> = [
+    FadeStep { after_days: 100, percent: 50 },
+    FadeStep { after_days: 130, percent: 0 },
+  ]
+  History { rules: plain_rules(2, [100, 60, 40], fading), events, absences }
+}
+
+// The finals example, with this many seats and these entrants.
+fn entered_finals(seats: Int, entrants: Str) -> History {
+  var history = History.from_json(finals_example)
+  finals_in(edit history).entrants = entrants.words().map(player => Name(player))
+  edit_qualifying(edit history, qualifying => qualifying.seats = seats)
+  history
+}
+
+// Ann, Bo and Cy are level on points, and so are Di and Ed. There's one seat.
+fn with_ties(change: fn(edit Qualifying)) -> History {
+  var qualifying = Qualifying { cutoff: day(364), seats: 1 }
+  change(edit qualifying)
+  History {
+    rules: plain_rules(2, [60, 40, 20]),
+    events: [
+      played("One", 334, "Ann Bo Cy"),
+      played("Two", 341, "Cy Bo Ann"),
+      played("Three", 348, "Ed=Di Flo Gil"),
+      finals(415, qualifying),
+    ],
+  }
+}
+
+// A player adds 1% until they've finished two events, and from then on 5%, or 20% with 50 points.
+fn with_newcomer_rate(take events: List<Event>) -> History {
+  field = FieldRules {
+    base_percent: 50,
+    bands: [Band { from_points: 0, percent: 5 }, Band { from_points: 50, percent: 20 }],
+    newcomers: Newcomers { events: 2, percent: 1 },
+  }
+
+  rules = plain_rules(3, [100, 60], [FadeStep { after_days: 365, percent: 0 }])
+  History { rules: Rules { ..rules, field }, events }
+}
+
+fn first_season() -> List<Event> {
+  [
+    played("Opener", 65, "Ann Bo Cy"),
+    played("Spring", 93, "Bo Ann Cy Di"),
+    played("Summer", 184, "Di Ann=Cy Ed"),
+    upcoming("Autumn", 275, "Di Bo Ed"),
+  ]
+}
+
+// ---- The command line ----
 
 test "the date is today unless it's given" {
   expect run_on_text(example, "standings c.json")
     == run_on_text(example, "standings c.json --on 2027-03-01")
+}
+
+test "another report's option is refused" {
+  history = quickly_fading([played("One", 0, "Ann Bo")])
+  expect run_on(history, "standings c.json --on 2026-01-05 --days 30")
+    == refused(2, "unknown option --days (see --help)")
 }
 
 test "a bad history exits with 1, and a bad command line or a missing file with 2" {
@@ -65,27 +134,6 @@ test "a bad history exits with 1, and a bad command line or a missing file with 
     == refused(1, `"rules.invitations": must be at least 1`)
   expect run_on_text(example, "standings x") == refused(2, `"x": no such file or folder`)
   expect run_on_text(example, "standings c.json --on 2027-02-30").exit_code == 2
-}
-
-test "a misspelled absence is refused" {
-  unused = example.replace(`"protected": ["Dara"]`, `"protected": []`)
-  file = each(unused, Text(example))
-  darra = file.replace(`"player": "Dara"`, `"player": "Darra"`)
-  expect run_on_text(darra, "standings c.json --on 2027-01-09")
-    == refused(1, "Darra has an absence but is in no event")
-}
-
-test "a control character doesn't make a second player or a second event" {
-  ben = each("Ben\u{7f}", `Ben\u007f`)
-  split = example.replace(`[["Ben"], ["Hana"]`, "[[\"{ben}\"], [\"Hana\"]")
-  expect run_on_text(split, "standings c.json") == refused(1, `"Ben" is also spelled "Ben<U+007F>"`)
-
-  twice = example.replace("Last Ball", `Harvest\u009d Flip\b`)
-  expect run_on_text(twice, "standings c.json")
-    == refused(1, "two events are named Harvest<U+009D> Flip<U+0008>")
-
-  blank = example.replace("Last Ball", `\u007f`)
-  expect run_on_text(blank, "standings c.json") == refused(1, `"events[5].name": can't be blank`)
 }
 
 test "an event can be asked for with any apostrophe" {
@@ -105,39 +153,130 @@ test "an event can be asked for with any kind of i" {
     """)
 }
 
-test "an event's results show its value and its ties" {
-  expect run_on_text(example, `results c.json "Spring Tilt"`) == printed("""
-    Spring Tilt, 2025-04-12: worth 69% of the local table
-    Place  Player  Adds  Points
-        1  Dara      5%   69.00
-       =2  Ben       5%   41.40
-       =2  Cleo      2%   41.40
-        4  Ana       5%   24.15
-        5  Gus       2%   13.80
-    """)
-  expect run_on_text(example, `results c.json "Frostbite 2027"`).stdout
-    .ends_with("hasn't been played yet.\n")
-  expect run_on_text(example, "results c.json Nope") == refused(1, "there's no event named Nope")
+// ---- Mistakes in the file ----
+
+test "a misspelled absence is refused" {
+  unused = example.replace(`"protected": ["Dara"]`, `"protected": []`)
+  file = each(unused, Text(example))
+  darra = file.replace(`"player": "Dara"`, `"player": "Darra"`)
+  expect run_on_text(darra, "standings c.json --on 2027-01-09")
+    == refused(1, "Darra has an absence but is in no event")
 }
 
-test "protected ranks are shown under the standings, and in an entry list" {
+test "a misspelled absence is refused ahead of a misspelled decline" {
+  qualifying = Qualifying { cutoff: day(31), seats: 1, declined: ["Anne"] }
+  history =
+    quickly_fading([played("One", 0, "Ann Bo"), finals(59, qualifying)], [away("Beau", 9, 19)])
+  expect run_on(history, "standings c.json --on 2026-01-05")
+    == refused(1, "Beau has an absence but is in no event")
+}
+
+test "a misspelled decline, or a protected rank that's too late, is refused" {
+  expect run_on(with_ties(qualifying => qualifying.declined = ["Anne"]), "seats c.json Finals")
+    == refused(1, "Finals: Anne is in declined or playoff, but is in no event")
+
+  var late = History { ..with_ties(_ => {}), absences: [away("Flo", 365, 395)] }
+  finals_in(edit late).protected = ["Flo"]
+  expect run_on(late, "seats c.json Finals")
+    == refused(1, "Finals: Flo has a protected rank from an absence that began after the cutoff")
+}
+
+test "a small circuit's slips in names are refused" {
+  events: List<Event> = [played("Early", 1, "O'Neil Bo"), played("Late", 1, "Bo O\u{2019}Neil")]
+  expect run_on(small(events), "standings c.json")
+    == refused(1, "\"O'Neil\" is also spelled \"O\u{2019}Neil\"")
+  expect run_on(small([played("Opener", 1, "Ann Bo")], [away("Anne", 4, 19)]), "standings c.json")
+    == refused(1, "Anne has an absence but is in no event")
+}
+
+test "a control character doesn't make a second player or a second event" {
+  ben = each("Ben\u{7f}", `Ben\u007f`)
+  split = example.replace(`[["Ben"], ["Hana"]`, "[[\"{ben}\"], [\"Hana\"]")
+  expect run_on_text(split, "standings c.json") == refused(1, `"Ben" is also spelled "Ben<U+007F>"`)
+
+  twice = example.replace("Last Ball", `Harvest\u009d Flip\b`)
+  expect run_on_text(twice, "standings c.json")
+    == refused(1, "two events are named Harvest<U+009D> Flip<U+0008>")
+
+  blank = example.replace("Last Ball", `\u007f`)
+  expect run_on_text(blank, "standings c.json") == refused(1, `"events[5].name": can't be blank`)
+}
+
+// ---- The standings report ----
+
+test "standings are printed rounded, or exactly" {
+  expect run_on_text(example, "standings c.json --on 2025-01-26") == printed("""
+    Standings on 2025-01-26
+    Rank  Player  Points  Division  Invited
+       1  Dara    128.00  A         yes
+       2  Ana      89.60  A         yes
+       3  Ben      64.00  A         yes
+       4  Cleo     33.07  A         yes
+       4  Eli      33.07  A         yes
+       4  Finn     33.07  A         yes
+       7  Gus      12.80  B         no
+    """)
+  expect run_on_text(example, "standings c.json --on 2025-01-26 --exact").stdout
+    .contains("Finn    33 1/15")
+  expect run_on_text(example, "standings c.json --on 2025-01-25")
+    == printed("Nobody has points on 2025-01-25.")
+}
+
+test "a small circuit's standings are printed in full" {
+  opener = played("Opener", 1, "Ann Bo")
+  weekend = protecting("Ann", Event { ..upcoming("Weekend", 22, "Ann Bo"), last_day: day(23) })
+  ranks = """
+    Rank  Player  Points  Division  Invited
+       1  Ann     100.00  -         yes
+       2  Bo       60.00  -         no
+
+    Protected ranks
+    Rank  Player  Entries left  Booked  Days left
+    """
+
+  back = small([opener, upcoming("Next", 22, "Ann Cy")], [away("Ann", 4, 19), away("Cy", 4, 19)])
+  expect run_on(back, "standings c.json --on 2026-01-21") == printed("""
+    Standings on 2026-01-21
+    {ranks}
+       1  Ann                3       0         59
+    """)
+
+  booked: List<Event> = [
+    protecting("Ann", played("Next", 29, "Bo Ann")),
+    protecting("Ann", upcoming("Spring", 64, "Ann Bo")),
+  ]
+  rebooked = small([opener, weekend] + booked, [away("Ann", 4, 19), away("Ann", 40, 58)])
+  expect run_on(rebooked, "standings c.json --on 2026-01-23") == printed("""
+    Standings on 2026-01-23
+    {ranks}
+       1  Ann                2       1         17
+    """)
+
+  unfinished: List<Event> = [
+    Event { ..upcoming("League", 2, "Bo"), last_day: day(23) },
+    upcoming("Tilt", 21, "Bo"),
+    Event { ..upcoming("Long", 23, "Bo"), last_day: day(24) },
+  ]
+  overdue = small([opener, weekend] + unfinished, [away("Ann", 4, 19)])
+  expect run_on(overdue, "standings c.json --on 2026-01-24") == printed("""
+    Standings on 2026-01-24
+    {ranks}
+       1  Ann                2       0         56
+
+    Not counted, with no finish yet
+    Ended       Event
+    2026-01-22  Tilt
+    2026-01-24  League
+    2026-01-24  Weekend
+    """)
+}
+
+test "protected ranks are shown under the standings" {
   expect run_on_text(example, "standings c.json --on 2027-01-09").stdout.ends_with("""
     Protected ranks
     Rank  Player  Entries left  Booked  Days left
        1  Dara               1       1        140
 
-    """)
-  expect run_on_text(example, `entries c.json "Frostbite 2027"`) == printed("""
-    Frostbite 2027, 2027-01-30: worth 92% of the major table
-    Rank  Player            Division  Invited
-       1  Ana               A         yes
-       1  Dara (protected)  A         yes
-       3  Finn              A         yes
-       4  Ben               A         yes
-       5  Cleo              A         no
-       6  Hana              B         no
-       8  Gus               B         no
-       -  Ivo               B         no
     """)
 }
 
@@ -186,6 +325,183 @@ test "a missing finish is listed even if nobody has points, or after protected r
     """)
 }
 
+// ---- The results report ----
+
+test "an event's results show its value and its ties" {
+  expect run_on_text(example, `results c.json "Spring Tilt"`) == printed("""
+    Spring Tilt, 2025-04-12: worth 69% of the local table
+    Place  Player  Adds  Points
+        1  Dara      5%   69.00
+       =2  Ben       5%   41.40
+       =2  Cleo      2%   41.40
+        4  Ana       5%   24.15
+        5  Gus       2%   13.80
+    """)
+  expect run_on_text(example, `results c.json "Frostbite 2027"`).stdout
+    .ends_with("hasn't been played yet.\n")
+  expect run_on_text(example, "results c.json Nope") == refused(1, "there's no event named Nope")
+}
+
+test "results are printed exactly, with a tie's players in the file's order" {
+  var history = quickly_fading([played("One", 0, "Ann Bo"), played("Two", 1, "Bo Di=Ann=Cy Ed")])
+  history.rules.field.bands = [Band { from_points: 100, percent: 10 }]
+  expect run_on(history, "results c.json Two --exact") == printed("""
+    Two, 2026-01-02: worth 110% of the open table
+    Place  Player  Adds  Points
+        1  Bo        0%     110
+       =2  Di        0%  36 2/3
+       =2  Ann      10%  36 2/3
+       =2  Cy        0%  36 2/3
+        5  Ed        0%       0
+    """)
+}
+
+test "a newcomer adds a flat rate, and wins points like anyone else" {
+  history = with_newcomer_rate(first_season())
+  expect run_on(history, "results c.json Summer") == printed("""
+    Summer, 2026-07-04: worth 77% of the open table
+    Place  Player  Adds  Points
+        1  Di        1%   77.00
+       =2  Ann      20%   23.10
+       =2  Cy        5%   23.10
+        4  Ed        1%    0.00
+    """)
+
+  zero = json.encode(history).replace(`"events":2`, `"events":0`)
+  expect run_on_text(zero, "standings c.json --on 2026-07-04")
+    == refused(1, `"rules.field.newcomers.events": must be at least 1`)
+}
+
+test "a newcomer's finishes count however old, if they ended before the first day" {
+  history = with_newcomer_rate([
+    played("Old", -2189, "Ann Bo Cy"),
+    upcoming("Unplayed", 151, "Cy"),
+    Event { ..played("Long", 182, "Bo"), last_day: day(184) },
+    played("Eve", 183, "Ann"),
+    played("Summer", 184, "Cy Bo Ann"),
+  ])
+  expect run_on(history, "results c.json Summer") == printed("""
+    Summer, 2026-07-04: worth 72% of the open table
+    Place  Player  Adds  Points
+        1  Cy        1%   72.00
+        2  Bo        1%   43.20
+        3  Ann      20%    0.00
+
+    Not counted, with no finish yet
+    Ended       Event
+    2026-06-01  Unplayed
+    """)
+}
+
+test "an event's results end with the finishes that are missing on its eve" {
+  events: List<Event> = [
+    upcoming("Eve", 3, "Bo"),
+    Event { ..upcoming("Same Day", 3, "Cy"), last_day: day(4) },
+    upcoming("Cup", 4, "Ann Bo"),
+  ]
+  expect run_on(small(events), "results c.json Cup") == printed("""
+    Cup, 2026-01-05: worth 100% of the open table
+    It hasn't been played yet.
+
+    Not counted, with no finish yet
+    Ended       Event
+    2026-01-04  Eve
+    """)
+}
+
+test "a control character in an event's name is replaced in a heading" {
+  history = quickly_fading([upcoming("Spring\tCup", 90, "Ann Bo")])
+  expect run_on(history, `results c.json "spring cup"`) == printed("""
+    Spring\u{fffd}Cup, 2026-04-01: worth 100% of the open table
+    It hasn't been played yet.
+    """)
+}
+
+// ---- The entries report ----
+
+test "an entry list shows who's on a protected rank" {
+  expect run_on_text(example, `entries c.json "Frostbite 2027"`) == printed("""
+    Frostbite 2027, 2027-01-30: worth 92% of the major table
+    Rank  Player            Division  Invited
+       1  Ana               A         yes
+       1  Dara (protected)  A         yes
+       3  Finn              A         yes
+       4  Ben               A         yes
+       5  Cleo              A         no
+       6  Hana              B         no
+       8  Gus               B         no
+       -  Ivo               B         no
+    """)
+}
+
+test "an entry list marks a protected rank only if it's better than the player's own" {
+  var history = quickly_fading(
+    [
+      played("One", 0, "Ann Bo Cy"),
+      played("Two", 160, "Cy Di Ed"),
+      Event { ..upcoming("Next", 170, "Al Bo Cy Di Ed"), protected: ["Bo", "Cy"] },
+    ],
+    [away("Bo", 9, 150), away("Cy", 9, 150)],
+  )
+  history.rules.divisions = sample_rules().divisions
+  expect run_on(history, "entries c.json Next") == printed("""
+    Next, 2026-06-20: worth 100% of the open table
+    Rank  Player          Division  Invited
+       1  Cy              A         yes
+       2  Di              A         yes
+       2  Bo (protected)  A         yes
+       3  Ed              B         no
+       -  Al              B         no
+    """)
+}
+
+test "a championship's entry list shows who has a seat, whatever their rank" {
+  seated = entered_finals(5, "Ana Dara Finn Hana Gus")
+  expect run_on(seated, "entries c.json Finals") == printed("""
+    Finals, 2027-02-20: worth 80% of the major table
+    Rank  Player            Division  Status
+       1  Ana               A         seat
+       1  Dara (protected)  A         seat
+       3  Finn              A         seat
+       6  Hana              B         seat
+       8  Gus               B         seat
+
+    Not counted, with no finish yet
+    Ended       Event
+    2027-01-31  Frostbite 2027
+    """)
+
+  mixed = entered_finals(4, "Ana Cleo Dara Eli Finn Gus Hana Ivo")
+  expect run_on(mixed, "entries c.json Finals") == printed("""
+    Finals, 2027-02-20: worth 92% of the major table
+    Rank  Player            Division  Status
+       1  Ana               A         seat
+       1  Dara (protected)  A         seat
+       2  Eli               A         declined
+       3  Finn              A         seat
+       5  Cleo              A         too few events
+       6  Hana              B         seat
+       8  Gus               B         alternate 1
+       -  Ivo               B         -
+
+    Not counted, with no finish yet
+    Ended       Event
+    2027-01-31  Frostbite 2027
+    """)
+}
+
+test "no finish is missing before the calendar's first day" {
+  first = Date { year: 0, month: 1, day: 1 }
+  event = Event { ..upcoming("First", 0, "Ann"), first_day: first, last_day: first }
+  expect run_on(small([event]), "entries c.json First") == printed("""
+    First, 0000-01-01: worth 100% of the open table
+    Rank  Player  Division  Invited
+       -  Ann     -         no
+    """)
+}
+
+// ---- The fading report ----
+
 test "the fading report lists each drop, and the total that it leaves" {
   expect run_on_text(example, "fading c.json --on 2026-04-01 --days 30") == printed("""
     Points to defend after 2026-04-01, through 2026-05-01
@@ -202,6 +518,39 @@ test "the fading report lists each drop, and the total that it leaves" {
     == refused(2, "--days reaches past the year 9999")
   expect run_on_text(example, "fading c.json --days 0").exit_code == 2
 }
+
+test "a player's later drops go under the first, and a result in reserve softens them" {
+  history = quickly_fading([
+    played("One", 0, "Ann Bo Cy"),
+    played("Two", 59, "Cy Ann"),
+    played("Three", 60, "Cy Bo Ann"),
+  ])
+  expect run_on(history, "fading c.json --on 2026-04-10 --days 31") == printed("""
+    Points to defend after 2026-04-10, through 2026-05-11
+    Rank  Player  Points  To defend  Fades on    Result    From     To   Total
+       2  Ann     160.00      60.00  2026-04-11  One     100.00  50.00  110.00
+                                     2026-05-11  One      50.00   0.00  100.00
+       3  Bo      120.00      60.00  2026-04-11  One      60.00  30.00   90.00
+                                     2026-05-11  One      30.00   0.00   60.00
+    """)
+}
+
+test "the fading report ends with the finishes that are missing on its date" {
+  events: List<Event> = [
+    played("Opener", 1, "Ann Bo"),
+    Event { ..upcoming("Today", 7, "Ann"), last_day: day(8) },
+    Event { ..upcoming("Tomorrow", 8, "Bo"), last_day: day(9) },
+  ]
+  expect run_on(small(events), "fading c.json --on 2026-01-09 --days 10") == printed("""
+    Nobody has points to defend after 2026-01-09, through 2026-01-19.
+
+    Not counted, with no finish yet
+    Ended       Event
+    2026-01-09  Today
+    """)
+}
+
+// ---- The target report ----
 
 test "the target report gives each entrant's finish" {
   expect run_on_text(example, `target c.json "Frostbite 2027" --on 2027-01-09`) == printed("""
@@ -231,25 +580,6 @@ test "the target report gives each entrant's finish" {
     """)
 }
 
-// There's one invitation, and a protected rank is good for three entries within 60 days.
-fn small(take events: List<Event>, take absences: List<Absence> = []) -> History {
-  rules = Rules {
-    ..plain_rules(3, [100, 60, 30], [FadeStep { after_days: 30, percent: 50 }]),
-    invitations: 1,
-    protection: ProtectionRules { entries: 3, within_days: 60 },
-  }
-
-  History { rules, events, absences }
-}
-
-test "a small circuit's slips in names are refused" {
-  events: List<Event> = [played("Early", 1, "O'Neil Bo"), played("Late", 1, "Bo O\u{2019}Neil")]
-  expect run_on(small(events), "standings c.json")
-    == refused(1, "\"O'Neil\" is also spelled \"O\u{2019}Neil\"")
-  expect run_on(small([played("Opener", 1, "Ann Bo")], [away("Anne", 4, 19)]), "standings c.json")
-    == refused(1, "Anne has an absence but is in no event")
-}
-
 test "a small circuit's target is printed in full" {
   events: List<Event> = [
     played("Opener", 1, "Ann Bo"),
@@ -266,72 +596,43 @@ test "a small circuit's target is printed in full" {
     """)
 }
 
-test "a small circuit's standings are printed in full" {
-  opener = played("Opener", 1, "Ann Bo")
-  weekend = protecting("Ann", Event { ..upcoming("Weekend", 22, "Ann Bo"), last_day: day(23) })
-  ranks = """
-    Rank  Player  Points  Division  Invited
-       1  Ann     100.00  -         yes
-       2  Bo       60.00  -         no
-
-    Protected ranks
-    Rank  Player  Entries left  Booked  Days left
-    """
-
-  expect run_on(
-    small([opener, upcoming("Next", 22, "Ann Cy")], [away("Ann", 4, 19), away("Cy", 4, 19)]),
-    "standings c.json --on 2026-01-21",
-  )
-    == printed("""
-      Standings on 2026-01-21
-      {ranks}
-         1  Ann                3       0         59
-      """)
-
-  booked: List<Event> = [
-    protecting("Ann", played("Next", 29, "Bo Ann")),
-    protecting("Ann", upcoming("Spring", 64, "Ann Bo")),
-  ]
-  expect run_on(
-    small([opener, weekend] + booked, [away("Ann", 4, 19), away("Ann", 40, 58)]),
-    "standings c.json --on 2026-01-23",
-  )
-    == printed("""
-      Standings on 2026-01-23
-      {ranks}
-         1  Ann                2       1         17
-      """)
-
-  unfinished: List<Event> = [
-    Event { ..upcoming("League", 2, "Bo"), last_day: day(23) },
-    upcoming("Tilt", 21, "Bo"),
-    Event { ..upcoming("Long", 23, "Bo"), last_day: day(24) },
-  ]
-  expect run_on(
-    small([opener, weekend] + unfinished, [away("Ann", 4, 19)]),
-    "standings c.json --on 2026-01-24",
-  )
-    == printed("""
-      Standings on 2026-01-24
-      {ranks}
-         1  Ann                2       0         56
-
-      Not counted, with no finish yet
-      Ended       Event
-      2026-01-22  Tilt
-      2026-01-24  League
-      2026-01-24  Weekend
-      """)
+test "any paid place is enough while there are invitations to spare" {
+  history = quickly_fading([played("One", 0, "Ann"), upcoming("Next", 19, "Di Cy Bo Ann")])
+  expect run_on(history, "target c.json Next --on 2026-01-05") == printed("""
+    Next, 2026-01-20: worth 100% of the open table
+    Invitation line on 2026-01-05: any points at all
+    Player  Without it  With a win  Finish needed
+    Ann         100.00      200.00  none
+    Bo            0.00      100.00  top 3
+    Cy            0.00      100.00  top 3
+    Di            0.00      100.00  top 3
+    This assumes an untied finish, with every entrant there. The line may move.
+    """)
 }
 
-test "the reports on an event's players refuse a championship with no entrants" {
-  events: List<Event> = [
-    played("Opener", 1, "Ann Bo"),
-    finals(20, Qualifying { cutoff: day(9), seats: 1 }),
-  ]
-  report = each("results", "entries", "target")
-  expect run_on(small(events), "{report} c.json Finals") == refused(1, "Finals has no entrants yet")
+test "a played event has no targets on its last day" {
+  expect run_on(quickly_fading([played("One", 0, "Ann Bo")]), "target c.json One --on 2026-01-01")
+    == refused(1, "One is over by the end of 2026-01-01")
 }
+
+test "a target ends with the finishes that are missing on its date" {
+  history = entered_finals(3, "Ana Dara Finn")
+  expect run_on(history, "target c.json Finals --on 2027-02-05") == printed("""
+    Finals, 2027-02-20: worth 70% of the major table
+    Invitation line on 2027-02-05: 120.25 points
+    Player  Without it  With a win  Finish needed
+    Ana         164.80      290.00  none
+    Finn        120.68      247.90  none
+    Dara         61.45      201.45  top 3
+    This assumes an untied finish, with every entrant there. The line may move.
+
+    Not counted, with no finish yet
+    Ended       Event
+    2027-01-31  Frostbite 2027
+    """)
+}
+
+// ---- The seats report ----
 
 test "a championship's seats are listed, and the standings stay as they were" {
   expect run_on_text(finals_example, "seats c.json Finals") == printed("""
@@ -402,132 +703,34 @@ test "a protected player who declined stays on the list once the finish is in" {
     == run_on_text(finals_example, "standings c.json --on 2027-01-09")
 }
 
-// The finals example, with this many seats and these entrants.
-fn entered_finals(seats: Int, entrants: Str) -> History {
-  var history = History.from_json(finals_example)
-  finals_in(edit history).entrants = entrants.words().map(player => Name(player))
-  edit_qualifying(edit history, qualifying => qualifying.seats = seats)
-  history
-}
-
-test "a championship's entry list shows who has a seat, whatever their rank" {
-  seated = entered_finals(5, "Ana Dara Finn Hana Gus")
-  expect run_on(seated, "entries c.json Finals") == printed("""
-    Finals, 2027-02-20: worth 80% of the major table
-    Rank  Player            Division  Status
-       1  Ana               A         seat
-       1  Dara (protected)  A         seat
-       3  Finn              A         seat
-       6  Hana              B         seat
-       8  Gus               B         seat
-
-    Not counted, with no finish yet
-    Ended       Event
-    2027-01-31  Frostbite 2027
-    """)
-
-  mixed = entered_finals(4, "Ana Cleo Dara Eli Finn Gus Hana Ivo")
-  expect run_on(mixed, "entries c.json Finals") == printed("""
-    Finals, 2027-02-20: worth 92% of the major table
-    Rank  Player            Division  Status
-       1  Ana               A         seat
-       1  Dara (protected)  A         seat
-       2  Eli               A         declined
-       3  Finn              A         seat
-       5  Cleo              A         too few events
-       6  Hana              B         seat
-       8  Gus               B         alternate 1
-       -  Ivo               B         -
-
-    Not counted, with no finish yet
-    Ended       Event
-    2027-01-31  Frostbite 2027
-    """)
-}
-
-test "a target ends with the finishes that are missing on its date" {
-  history = entered_finals(3, "Ana Dara Finn")
-  expect run_on(history, "target c.json Finals --on 2027-02-05") == printed("""
-    Finals, 2027-02-20: worth 70% of the major table
-    Invitation line on 2027-02-05: 120.25 points
-    Player  Without it  With a win  Finish needed
-    Ana         164.80      290.00  none
-    Finn        120.68      247.90  none
-    Dara         61.45      201.45  top 3
-    This assumes an untied finish, with every entrant there. The line may move.
-
-    Not counted, with no finish yet
-    Ended       Event
-    2027-01-31  Frostbite 2027
-    """)
-}
-
-test "the fading report ends with the finishes that are missing on its date" {
-  events: List<Event> = [
-    played("Opener", 1, "Ann Bo"),
-    Event { ..upcoming("Today", 7, "Ann"), last_day: day(8) },
-    Event { ..upcoming("Tomorrow", 8, "Bo"), last_day: day(9) },
-  ]
-  expect run_on(small(events), "fading c.json --on 2026-01-09 --days 10") == printed("""
-    Nobody has points to defend after 2026-01-09, through 2026-01-19.
-
-    Not counted, with no finish yet
-    Ended       Event
-    2026-01-09  Today
-    """)
-}
-
-test "an event's results end with the finishes that are missing on its eve" {
-  events: List<Event> = [
-    upcoming("Eve", 3, "Bo"),
-    Event { ..upcoming("Same Day", 3, "Cy"), last_day: day(4) },
-    upcoming("Cup", 4, "Ann Bo"),
-  ]
-  expect run_on(small(events), "results c.json Cup") == printed("""
-    Cup, 2026-01-05: worth 100% of the open table
-    It hasn't been played yet.
-
-    Not counted, with no finish yet
-    Ended       Event
-    2026-01-04  Eve
-    """)
-}
-
-test "no finish is missing before the calendar's first day" {
-  first = Date { year: 0, month: 1, day: 1 }
-  event = Event { ..upcoming("First", 0, "Ann"), first_day: first, last_day: first }
-  expect run_on(small([event]), "entries c.json First") == printed("""
-    First, 0000-01-01: worth 100% of the open table
-    Rank  Player  Division  Invited
-       -  Ann     -         no
-    """)
-}
-
-// Every event pays just this table, and there are no divisions.
-fn plain_rules(best_results: Int, table: Table, fading: List<FadeStep> = []) -> Rules {
-  Rules {
-    ..sample_rules(),
-    best_results,
-    tables: Map.of_pairs([("open", table)]),
-    fading,
-    field: FieldRules { base_percent: 100, bands: [] },
-    divisions: [],
+test "a protected player needs no points or events, and seats may stay open" {
+  qualifying = Qualifying {
+    cutoff: day(364),
+    seats: 4,
+    min_events: 2,
+    since: day(181),
+    declined: ["Cy"],
   }
-}
 
-// Ann, Bo and Cy are level on points, and so are Di and Ed. There's one seat.
-fn with_ties(change: fn(edit Qualifying)) -> History {
-  var qualifying = Qualifying { cutoff: day(364), seats: 1 }
-  change(edit qualifying)
-  History {
-    rules: plain_rules(2, [60, 40, 20]),
+  history = History {
+    rules: plain_rules(2, [60, 40, 20], [FadeStep { after_days: 200, percent: 0 }]),
     events: [
-      played("One", 334, "Ann Bo Cy"),
-      played("Two", 341, "Cy Bo Ann"),
-      played("Three", 348, "Ed=Di Flo Gil"),
-      finals(415, qualifying),
+      played("One", 9, "Ann Zed Bo"),
+      played("Two", 353, "Bo Cy Ann"),
+      finals(384, qualifying, ["Zed", "Bo"]),
     ],
+    absences: [away("Zed", 31, 383), away("Bo", 31, 334), away("Cy", 384, 389)],
   }
+
+  expect run_on(history, "seats c.json Finals") == printed("""
+    Seats at Finals, by the standings on 2026-12-31
+    Rank  Player           Points  Events  Status
+       1  Bo                60.00       1  seat
+       2  Cy                40.00       1  declined
+       2  Zed (protected)    0.00       0  seat
+       3  Ann               20.00       1  too few events
+    Seats given: 2. To play off: 0. Open: 2.
+    """)
 }
 
 test "level players play off for a seat, until the playoff is recorded" {
@@ -569,16 +772,6 @@ test "a list of seats may have no rows" {
       """)
 }
 
-test "a misspelled decline, or a protected rank that's too late, is refused" {
-  expect run_on(with_ties(qualifying => qualifying.declined = ["Anne"]), "seats c.json Finals")
-    == refused(1, "Finals: Anne is in declined or playoff, but is in no event")
-
-  var late = History { ..with_ties(_ => {}), absences: [away("Flo", 365, 395)] }
-  finals_in(edit late).protected = ["Flo"]
-  expect run_on(late, "seats c.json Finals")
-    == refused(1, "Finals: Flo has a protected rank from an absence that began after the cutoff")
-}
-
 test "seats are printed exactly, and end with the events that aren't counted" {
   qualifying = Qualifying { cutoff: day(364), seats: 2, min_events: 2, since: day(304) }
   history = History {
@@ -609,92 +802,15 @@ test "seats are printed exactly, and end with the events that aren't counted" {
     """)
 }
 
-test "a protected player needs no points or events, and seats may stay open" {
-  qualifying = Qualifying {
-    cutoff: day(364),
-    seats: 4,
-    min_events: 2,
-    since: day(181),
-    declined: ["Cy"],
-  }
+// ---- Several reports at once ----
 
-  history = History {
-    rules: plain_rules(2, [60, 40, 20], [FadeStep { after_days: 200, percent: 0 }]),
-    events: [
-      played("One", 9, "Ann Zed Bo"),
-      played("Two", 353, "Bo Cy Ann"),
-      finals(384, qualifying, ["Zed", "Bo"]),
-    ],
-    absences: [away("Zed", 31, 383), away("Bo", 31, 334), away("Cy", 384, 389)],
-  }
-
-  expect run_on(history, "seats c.json Finals") == printed("""
-    Seats at Finals, by the standings on 2026-12-31
-    Rank  Player           Points  Events  Status
-       1  Bo                60.00       1  seat
-       2  Cy                40.00       1  declined
-       2  Zed (protected)    0.00       0  seat
-       3  Ann               20.00       1  too few events
-    Seats given: 2. To play off: 0. Open: 2.
-    """)
-}
-
-// A player adds 1% until they've finished two events, and from then on 5%, or 20% with 50 points.
-fn with_newcomer_rate(take events: List<Event>) -> History {
-  field = FieldRules {
-    base_percent: 50,
-    bands: [Band { from_points: 0, percent: 5 }, Band { from_points: 50, percent: 20 }],
-    newcomers: Newcomers { events: 2, percent: 1 },
-  }
-
-  rules = plain_rules(3, [100, 60], [FadeStep { after_days: 365, percent: 0 }])
-  History { rules: Rules { ..rules, field }, events }
-}
-
-fn first_season() -> List<Event> {
-  [
-    played("Opener", 65, "Ann Bo Cy"),
-    played("Spring", 93, "Bo Ann Cy Di"),
-    played("Summer", 184, "Di Ann=Cy Ed"),
-    upcoming("Autumn", 275, "Di Bo Ed"),
+test "the reports on an event's players refuse a championship with no entrants" {
+  events: List<Event> = [
+    played("Opener", 1, "Ann Bo"),
+    finals(20, Qualifying { cutoff: day(9), seats: 1 }),
   ]
-}
-
-test "a newcomer adds a flat rate, and wins points like anyone else" {
-  history = with_newcomer_rate(first_season())
-  expect run_on(history, "results c.json Summer") == printed("""
-    Summer, 2026-07-04: worth 77% of the open table
-    Place  Player  Adds  Points
-        1  Di        1%   77.00
-       =2  Ann      20%   23.10
-       =2  Cy        5%   23.10
-        4  Ed        1%    0.00
-    """)
-
-  zero = json.encode(history).replace(`"events":2`, `"events":0`)
-  expect run_on_text(zero, "standings c.json --on 2026-07-04")
-    == refused(1, `"rules.field.newcomers.events": must be at least 1`)
-}
-
-test "a newcomer's finishes count however old, if they ended before the first day" {
-  history = with_newcomer_rate([
-    played("Old", -2189, "Ann Bo Cy"),
-    upcoming("Unplayed", 151, "Cy"),
-    Event { ..played("Long", 182, "Bo"), last_day: day(184) },
-    played("Eve", 183, "Ann"),
-    played("Summer", 184, "Cy Bo Ann"),
-  ])
-  expect run_on(history, "results c.json Summer") == printed("""
-    Summer, 2026-07-04: worth 72% of the open table
-    Place  Player  Adds  Points
-        1  Cy        1%   72.00
-        2  Bo        1%   43.20
-        3  Ann      20%    0.00
-
-    Not counted, with no finish yet
-    Ended       Event
-    2026-06-01  Unplayed
-    """)
+  report = each("results", "entries", "target")
+  expect run_on(small(events), "{report} c.json Finals") == refused(1, "Finals has no entrants yet")
 }
 
 test "a target tells newcomers by its date, and an entry list by the whole file" {
@@ -715,105 +831,4 @@ test "a target tells newcomers by its date, and an entry list by the whole file"
        3  Di      -         no
        -  Ed      -         no
     """)
-}
-
-// A result keeps half of its points after 100 days, and none after 130.
-fn quickly_fading(take events: List<Event>, take absences: List<Absence> = []) -> History {
-  fading: List<FadeStep> = [
-    FadeStep { after_days: 100, percent: 50 },
-    FadeStep { after_days: 130, percent: 0 },
-  ]
-  History { rules: plain_rules(2, [100, 60, 40], fading), events, absences }
-}
-
-test "a player's later drops go under the first, and a result in reserve softens them" {
-  history = quickly_fading([
-    played("One", 0, "Ann Bo Cy"),
-    played("Two", 59, "Cy Ann"),
-    played("Three", 60, "Cy Bo Ann"),
-  ])
-  expect run_on(history, "fading c.json --on 2026-04-10 --days 31") == printed("""
-    Points to defend after 2026-04-10, through 2026-05-11
-    Rank  Player  Points  To defend  Fades on    Result    From     To   Total
-       2  Ann     160.00      60.00  2026-04-11  One     100.00  50.00  110.00
-                                     2026-05-11  One      50.00   0.00  100.00
-       3  Bo      120.00      60.00  2026-04-11  One      60.00  30.00   90.00
-                                     2026-05-11  One      30.00   0.00   60.00
-    """)
-}
-
-test "an entry list marks a protected rank only if it's better than the player's own" {
-  var history = quickly_fading(
-    [
-      played("One", 0, "Ann Bo Cy"),
-      played("Two", 160, "Cy Di Ed"),
-      Event { ..upcoming("Next", 170, "Al Bo Cy Di Ed"), protected: ["Bo", "Cy"] },
-    ],
-    [away("Bo", 9, 150), away("Cy", 9, 150)],
-  )
-  history.rules.divisions = sample_rules().divisions
-  expect run_on(history, "entries c.json Next") == printed("""
-    Next, 2026-06-20: worth 100% of the open table
-    Rank  Player          Division  Invited
-       1  Cy              A         yes
-       2  Di              A         yes
-       2  Bo (protected)  A         yes
-       3  Ed              B         no
-       -  Al              B         no
-    """)
-}
-
-test "results are printed exactly, with a tie's players in the file's order" {
-  var history = quickly_fading([played("One", 0, "Ann Bo"), played("Two", 1, "Bo Di=Ann=Cy Ed")])
-  history.rules.field.bands = [Band { from_points: 100, percent: 10 }]
-  expect run_on(history, "results c.json Two --exact") == printed("""
-    Two, 2026-01-02: worth 110% of the open table
-    Place  Player  Adds  Points
-        1  Bo        0%     110
-       =2  Di        0%  36 2/3
-       =2  Ann      10%  36 2/3
-       =2  Cy        0%  36 2/3
-        5  Ed        0%       0
-    """)
-}
-
-test "any paid place is enough while there are invitations to spare" {
-  history = quickly_fading([played("One", 0, "Ann"), upcoming("Next", 19, "Di Cy Bo Ann")])
-  expect run_on(history, "target c.json Next --on 2026-01-05") == printed("""
-    Next, 2026-01-20: worth 100% of the open table
-    Invitation line on 2026-01-05: any points at all
-    Player  Without it  With a win  Finish needed
-    Ann         100.00      200.00  none
-    Bo            0.00      100.00  top 3
-    Cy            0.00      100.00  top 3
-    Di            0.00      100.00  top 3
-    This assumes an untied finish, with every entrant there. The line may move.
-    """)
-}
-
-test "a played event has no targets on its last day" {
-  expect run_on(quickly_fading([played("One", 0, "Ann Bo")]), "target c.json One --on 2026-01-01")
-    == refused(1, "One is over by the end of 2026-01-01")
-}
-
-test "a control character in an event's name is replaced in a heading" {
-  history = quickly_fading([upcoming("Spring\tCup", 90, "Ann Bo")])
-  expect run_on(history, `results c.json "spring cup"`) == printed("""
-    Spring\u{fffd}Cup, 2026-04-01: worth 100% of the open table
-    It hasn't been played yet.
-    """)
-}
-
-test "a misspelled absence is refused ahead of a misspelled decline" {
-  qualifying = Qualifying { cutoff: day(31), seats: 1, declined: ["Anne"] }
-  history =
-    quickly_fading([played("One", 0, "Ann Bo"), finals(59, qualifying)], [away("Beau", 9, 19)])
-  expect run_on(history, "standings c.json --on 2026-01-05")
-    == refused(1, "Beau has an absence but is in no event")
-}
-
-test "another report's option is refused" {
-  history = quickly_fading([played("One", 0, "Ann Bo")])
-  expect run_on(history, "standings c.json --on 2026-01-05 --days 30")
-    == refused(2, "unknown option --days (see --help)")
 }
