@@ -1,6 +1,6 @@
 import ./history { Qualifying }
 import ./rules { Band, Newcomers, Percent }
-import ./samples { day, finals, played, sample_history, upcoming }
+import ./samples { day, finals, lasting_through, played, sample_history, upcoming }
 
 fn Circuit.summary(self, on: Int) -> Text {
   @standings(day(on)).map(row => "{row.rank} {row.player} {row.points}").join(", ")
@@ -22,10 +22,10 @@ test "the standings for a date have what had been played by then" {
 test "events with no finish are listed from their last days, by those and then by name" {
   circuit = Circuit.replay(sample_history([
     played("Opener", 1, "Ann Bo"),
-    Event { ..upcoming("Weekend", 2, "Ann Bo"), last_day: day(23) },
-    Event { ..upcoming("League", 22, "Bo"), last_day: day(23) },
+    lasting_through(23, upcoming("Weekend", 2, "Ann Bo")),
+    lasting_through(23, upcoming("League", 22, "Bo")),
     upcoming("Tilt", 21, "Bo"),
-    Event { ..upcoming("Long", 23, "Bo"), last_day: day(24) },
+    lasting_through(24, upcoming("Long", 23, "Bo")),
   ]))
   expect circuit.not_counted(day(20)).is_empty()
   expect circuit.not_counted(day(23)).map(event => event.name) == ["Tilt", "League", "Weekend"]

@@ -1,6 +1,6 @@
 import ./history { Absence }
 import ./names { Name }
-import ./samples { away, day, finals, played, sample_rules, upcoming }
+import ./samples { away, day, finals, lasting_through, played, sample_rules, upcoming }
 
 // Returns the list for a championship on days 300 and 301. The events are in order of their days.
 fn listed(
@@ -9,7 +9,7 @@ fn listed(
   protected: List<Name> = [],
   absences: List<Absence> = [],
 ) -> List<Contender> {
-  event = Event { ..finals(300, qualifying, protected), last_day: day(301) }
+  event = lasting_through(301, finals(300, qualifying, protected))
   var rules = sample_rules()
   rules.field.bands = []
   ledger = Ledger.replay(rules, events + [event])
@@ -68,11 +68,11 @@ test "a protected rank is used if it's better, and lists a player who has no poi
 test "Events counts finishes, paid or not, that ended from since through the cutoff" {
   events: List<Event> = [
     played("Early", 9, "Ann"),
-    Event { ..played("First", 9, "Ann"), last_day: day(10) },
+    lasting_through(10, played("First", 9, "Ann")),
     upcoming("Lost", 15, "Ann"),
     played("Unpaid", 250, "Bo Cy Di Ed Ann"),
     played("Last", 260, "Ann"),
-    Event { ..played("Late", 260, "Ann"), last_day: day(261) },
+    lasting_through(261, played("Late", 260, "Ann")),
   ]
   expect listed(events, on(260))[0].events == 4
   expect listed(events, Qualifying { ..on(260), since: day(10) })[0].events == 3

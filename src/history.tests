@@ -1,4 +1,6 @@
-import ./samples { away, day, finals, played, rules_json, sample_history, upcoming }
+import ./samples {
+  away, day, finals, lasting_through, played, rules_json, sample_history, upcoming,
+}
 
 fn with_event(fields: Str) -> Text {
   "\{\"rules\": {rules_json}, \"events\": [\{\"name\": \"Cup\", \"table\": \"open\", {fields}}]}"
@@ -78,7 +80,7 @@ test "an event can only name a known table, and protect its own players" {
 }
 
 test "nobody plays on any day of an absence" {
-  cup = Event { ..played("Cup", 5, "Ann Bo"), last_day: day(7) }
+  cup = lasting_through(7, played("Cup", 5, "Ann Bo"))
   bowl = played("Bowl", 10, "Cy")
   expect verdict([cup, bowl], [away("Bo", 0, 4), away("Bo", 8, 9), away("Cy", 0, 9)]) == "accepted"
   expect verdict([cup], [each(away("Bo", 0, 5), away("Bo", 6, 6), away("Bo", 7, 9))])
@@ -161,7 +163,7 @@ test "an event with qualifying rules may have neither entrants nor a finish, but
 
 test "a championship's protected players are checked as entrants, but needn't be entered" {
   cup = played("Cup", 5, "Ann Bo")
-  bare = Event { ..finals(20, Qualifying { cutoff: day(9), seats: 1 }, ["Bo"]), last_day: day(21) }
+  bare = lasting_through(21, finals(20, Qualifying { cutoff: day(9), seats: 1 }, ["Bo"]))
   event = each(bare, Event { ..bare, entrants: ["Cy"] }, Event { ..bare, finish: [["Cy"]] })
   expect verdict([cup, event], [away("Bo", 6, 19), away("Ann", 20, 21)]) == "accepted"
   expect verdict([cup, event], [each(away("Bo", 6, 20), away("Bo", 21, 30))])

@@ -1,4 +1,4 @@
-import ./samples { day, played, sample_history, upcoming }
+import ./samples { day, lasting_through, played, sample_history, upcoming }
 
 fn ledger_of(events: [Event]) -> Ledger {
   history = sample_history(events.sorted_by(event => event.first_day))
@@ -11,7 +11,7 @@ fn Ledger.shown(self, player: Str, on: Int) -> Text {
 }
 
 test "a result counts from its event's last day, and then fades" {
-  ledger = ledger_of([Event { ..played("Cup", 0, "Ann=Bo=Cy"), last_day: day(2) }])
+  ledger = ledger_of([lasting_through(2, played("Cup", 0, "Ann=Bo=Cy"))])
   expect [1, 2, 101, 102, 201, 202].map(on => ledger.shown("Ann", on))
     == ["0", "66 2/3", "66 2/3", "33 1/3", "33 1/3", "0"]
   expect ledger.shown("Nobody", 2) == "0"
@@ -34,7 +34,7 @@ test "each player adds their band to an event's value" {
 }
 
 test "an event that ends on another's first day doesn't add to its value" {
-  ledger = ledger_of([Event { ..played("Cup", 0, "Ann"), last_day: day(2) }])
+  ledger = ledger_of([lasting_through(2, played("Cup", 0, "Ann"))])
   expect ledger.event_value(upcoming("Next", each(0, 1, 2), "Ann")) == nat(100)
   expect ledger.event_value(upcoming("Next", 3, "Ann")) == nat(125)
 }

@@ -6,7 +6,8 @@ import ./history { Absence, Event, History, Qualifying }
 import ./names { Name }
 import ./rules { Band, FadeStep, FieldRules, Newcomers, ProtectionRules, Rules, Table }
 import ./samples {
-  away, day, edit_qualifying, finals, finals_in, played, protecting, sample_rules, upcoming,
+  away, day, edit_qualifying, finals, finals_in, lasting_through, played, protecting, sample_rules,
+  upcoming,
 }
 
 const example: Str = embed "../example/circuit.json"
@@ -224,7 +225,7 @@ test "standings are printed rounded, or exactly" {
 
 test "a small circuit's standings are printed in full" {
   opener = played("Opener", 1, "Ann Bo")
-  weekend = protecting("Ann", Event { ..upcoming("Weekend", 22, "Ann Bo"), last_day: day(23) })
+  weekend = protecting("Ann", lasting_through(23, upcoming("Weekend", 22, "Ann Bo")))
   ranks = """
     Rank  Player  Points  Division  Invited
        1  Ann     100.00  -         yes
@@ -253,9 +254,9 @@ test "a small circuit's standings are printed in full" {
     """)
 
   unfinished: List<Event> = [
-    Event { ..upcoming("League", 2, "Bo"), last_day: day(23) },
+    lasting_through(23, upcoming("League", 2, "Bo")),
     upcoming("Tilt", 21, "Bo"),
-    Event { ..upcoming("Long", 23, "Bo"), last_day: day(24) },
+    lasting_through(24, upcoming("Long", 23, "Bo")),
   ]
   overdue = small([opener, weekend] + unfinished, [away("Ann", 4, 19)])
   expect run_on(overdue, "standings c.json --on 2026-01-24") == printed("""
@@ -376,7 +377,7 @@ test "a newcomer's finishes count however old, if they ended before the first da
   history = with_newcomer_rate([
     played("Old", -2189, "Ann Bo Cy"),
     upcoming("Unplayed", 151, "Cy"),
-    Event { ..played("Long", 182, "Bo"), last_day: day(184) },
+    lasting_through(184, played("Long", 182, "Bo")),
     played("Eve", 183, "Ann"),
     played("Summer", 184, "Cy Bo Ann"),
   ])
@@ -396,7 +397,7 @@ test "a newcomer's finishes count however old, if they ended before the first da
 test "an event's results end with the finishes that are missing on its eve" {
   events: List<Event> = [
     upcoming("Eve", 3, "Bo"),
-    Event { ..upcoming("Same Day", 3, "Cy"), last_day: day(4) },
+    lasting_through(4, upcoming("Same Day", 3, "Cy")),
     upcoming("Cup", 4, "Ann Bo"),
   ]
   expect run_on(small(events), "results c.json Cup") == printed("""
@@ -538,8 +539,8 @@ test "a player's later drops go under the first, and a result in reserve softens
 test "the fading report ends with the finishes that are missing on its date" {
   events: List<Event> = [
     played("Opener", 1, "Ann Bo"),
-    Event { ..upcoming("Today", 7, "Ann"), last_day: day(8) },
-    Event { ..upcoming("Tomorrow", 8, "Bo"), last_day: day(9) },
+    lasting_through(8, upcoming("Today", 7, "Ann")),
+    lasting_through(9, upcoming("Tomorrow", 8, "Bo")),
   ]
   expect run_on(small(events), "fading c.json --on 2026-01-09 --days 10") == printed("""
     Nobody has points to defend after 2026-01-09, through 2026-01-19.
@@ -778,9 +779,9 @@ test "seats are printed exactly, and end with the events that aren't counted" {
     rules: plain_rules(1, [100, 40, 20], [FadeStep { after_days: 100, percent: 50 }]),
     events: [
       played("One", 151, "Cy Ann"),
-      Event { ..played("Two", 303, "Ann=Bo=Cy Di"), last_day: day(304) },
+      lasting_through(304, played("Two", 303, "Ann=Bo=Cy Di")),
       played("Three", 364, "Di Bo Ed Ann Cy"),
-      Event { ..played("Late", 364, "Ed Cy"), last_day: day(365) },
+      lasting_through(365, played("Late", 364, "Ed Cy")),
       upcoming("Lost", 353, "Ed Bo"),
       Event { ..played("Finals", 415, "Ed Cy"), qualifying },
     ],

@@ -1,7 +1,9 @@
 import ./circuit { Circuit }
 import ./history { History, Qualifying }
 import ./names { Name }
-import ./samples { away, day, finals, played, protecting, sample_history, upcoming }
+import ./samples {
+  away, day, finals, lasting_through, played, protecting, sample_history, upcoming,
+}
 import ./sketches { Few, Short, Window }
 
 // Ann and Bo are first and second on day 0, and have no points left by day 200.
@@ -153,8 +155,6 @@ test "a player who has climbed past a protected rank enters on their own" {
   later: List<Event> = [played("Back", 301, "Bo"), protecting("Bo", upcoming("Next", 302, "Bo"))]
   expect after_cup(later, [away("Bo", 10, 300)]).entry_list("Next") == "Bo 1 false A true"
 }
-
-fn lasting_through(last: Int, take event: Event) -> Event { Event { ..event, last_day: day(last) } }
 
 test "an entry list goes by the eve, and not by the event's own results" {
   bowl = lasting_through(each(5, 7), played("Bowl", 5, "Cy Di Bo"))

@@ -75,3 +75,7 @@ pub fn sample_history(take events: List<Event>, take absences: List<Absence> = [
 pub fn protecting(player: Name, take event: Event) -> Event {
   Event { ..event, protected: [player] }
 }
+
+pub fn lasting_through(last: Int, take event: Event) -> Event {
+  Event { ..event, last_day: day(last) }
+}

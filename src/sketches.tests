@@ -5,7 +5,7 @@ import ./names { Name }
 import ./rules {
   Band, Division, FadePercent, FadeStep, FieldRules, Newcomers, Points, ProtectionRules, Rules,
 }
-import ./samples { away, day, day_of, finals, sample_rules }
+import ./samples { away, day, day_of, finals, lasting_through, sample_rules }
 
 // With few players and days, events often overlap, share players and fall on a fading step.
 pub type Player = ann | bo | cy | di | ed
@@ -142,7 +142,7 @@ pub fn Championship.added_to(self, history: History) -> History {
     playoff: known_names(history, @playoff),
   }
 
-  var event = Event { ..finals(first, qualifying), last_day: day(first + @days - 1) }
+  var event = lasting_through(first + @days - 1, finals(first, qualifying))
   for absence in history.absences {
     if not is_absent(absence.player, event, history.absences)
         and not @unprotected.any(player => player.name == absence.player) {

@@ -1,5 +1,5 @@
 import ./circuit { Circuit }
-import ./samples { day, played, sample_history, upcoming }
+import ./samples { day, lasting_through, played, sample_history, upcoming }
 
 fn summary(events: List<Event>, today: Int) -> Text {
   found = Circuit.replay(sample_history(events)).chase("Next", day(today))
@@ -20,7 +20,7 @@ test "a player can't finish lower than the size of the field" {
 }
 
 test "the line is today's, but a player's own results fade until the event ends" {
-  next = Event { ..upcoming("Next", 99, "Bo Cy Di Ed"), last_day: day(100) }
+  next = lasting_through(100, upcoming("Next", 99, "Bo Cy Di Ed"))
   expect summary([played("Cup", 0, "Ann Bo"), next], 0)
     .starts_with("line 60 at 110%: Bo 30 to 140 place(3)")
 }
