@@ -5,23 +5,15 @@ import ./history { Event, History }
 import ./model
 import ./names { Name }
 import ./protection
-import ./samples { day, day_of }
+import ./samples { day, day_of, edit_qualifying, finals_in }
 import ./seats { Seating, Status }
-import ./sketches {
-  Championship, Season, Sketch, as_planned, last_day, without_absent, without_refused,
-}
-
-fn with_finals(season: Season, championship: Championship) -> History {
-  without_refused(championship.added_to(season.history()))
-}
-
-fn History.finals(self) -> read Event { @events[@events.size - 1] }
+import ./sketches { Championship, Season, Turnout, as_planned, last_day }
 
 fn History.seating(self) -> Seating { Circuit.replay(self).seats("Finals") }
 
 test "the seats match the model" (season: Season, championship: Championship) {
-  history = with_finals(season, championship)
-  expect history.seating() == model.seating(history, history.finals())
+  history = season.with_finals(championship)
+  expect history.seating() == model.seating(history, finals_in(history))
 }
 
 test "a championship is refused just if the model refuses a protected entry" (
@@ -40,7 +32,7 @@ test "a championship books entries and may go uncounted, but changes no standing
   season: Season,
   championship: Championship,
 ) {
-  history = with_finals(season, championship)
+  history = season.with_finals(championship)
   circuit = Circuit.replay(history)
   without = Circuit.replay(season.history())
   for on in 0..=last_day {
@@ -66,12 +58,14 @@ test "one player's decline leaves nobody else worse off" (
   season: Season,
   championship: Championship,
 ) {
-  history = with_finals(season, championship)
+  history = season.with_finals(championship)
   before = history.seating()
   for decliner in before.candidates {
     var changed = copy history
-    edit qualifying = changed.events[history.events.size - 1].qualifying else panic("it's drawn")
-    qualifying.declined.push_unique(Name(decliner.player))
+    edit_qualifying(
+      edit changed,
+      qualifying => qualifying.declined.push_unique(Name(decliner.player)),
+    )
     after = changed.seating()
     expect after.candidates.map(row => row.player) == before.candidates.map(row => row.player)
     for at, was in before.candidates {
@@ -89,7 +83,7 @@ test "results from after the cutoff don't change the list" (
   season: Season,
   championship: Championship,
 ) {
-  history = with_finals(season, championship)
+  history = season.with_finals(championship)
   seating = history.seating()
   events = history.events.map(event => {
     if event.last_day <= seating.cutoff or event.name == "Finals" { return event }
@@ -102,15 +96,12 @@ test "results from after the cutoff don't change the list" (
 test "recording the entrants or the finish changes neither the list nor who spends an entry" (
   season: Season,
   championship: Championship,
-  outcome: Sketch,
-  is_played: Bool,
+  turnout: Turnout,
 ) {
-  var history = with_finals(season, championship)
-  before = Circuit.replay(history)
-  drawn = Event { ..history.finals(), finish: outcome.event("Finals").finish }
-  played = without_absent(drawn, history.absences) else return
-  event = if is_played { played } else { as_planned(played) }
-  history.events[history.events.size - 1] = event
+  unentered = season.with_finals(championship)
+  history = turnout.recorded_in(unentered) else return
+  event = finals_in(history)
+  before = Circuit.replay(unentered)
   after = Circuit.replay(history)
 
   expect after.seats("Finals") == before.seats("Finals")

@@ -1,23 +1,8 @@
 // Tests of what's printed for generated seasons that end with a championship.
-import ./history { Event, History }
+import ./history { History }
 import ./model
 import ./samples { day, day_of }
-import ./sketches {
-  Championship, Season, Sketch, as_planned, last_day, without_absent, without_refused,
-}
-
-// `outcome` has the championship's players, who needn't be those who have its seats.
-data Year { season: Season, championship: Championship, outcome: Sketch, is_played: Bool }
-
-// Returns none if all of those players are away.
-fn Year.history(self) -> History? {
-  var history = without_refused(@championship.added_to(@season.history()))
-  finals = history.events.pop() else panic("it was added")
-  drawn = Event { ..finals, finish: @outcome.event("Finals").finish }
-  played = Event { ..try without_absent(drawn, history.absences), protected: finals.protected }
-  history.events.push(if @is_played { played } else { as_planned(played) })
-  history
-}
+import ./sketches { Championship, Season, Turnout, last_day }
 
 // Returns the last cell in each row of a report's first table, by the player in its second column.
 // The heading's is under "Player".
@@ -32,8 +17,12 @@ fn last_column(report: Str) -> Map<Text, Text> {
   column
 }
 
-test "a championship's entry list never disagrees with its seats" (year: Year) {
-  history = year.history() else return
+test "a championship's entry list never disagrees with its seats" (
+  season: Season,
+  championship: Championship,
+  turnout: Turnout,
+) {
+  history = turnout.recorded_in(season.with_finals(championship)) else return
   circuit = Circuit.replay(history)
   seated = last_column(seats(circuit, "Finals", :rounded))
   entered = last_column(entries(circuit, "Finals"))
@@ -48,8 +37,12 @@ fn expect_missing_finishes(report: Str, history: History, on: Int) {
   if rows.is_empty() { expect list is none } else { expect list == rows.join("") }
 }
 
-test "every report lists the finishes that are missing on the date that it goes by" (year: Year) {
-  history = year.history() else return
+test "every report lists the finishes that are missing on the date that it goes by" (
+  season: Season,
+  championship: Championship,
+  turnout: Turnout,
+) {
+  history = turnout.recorded_in(season.with_finals(championship)) else return
   circuit = Circuit.replay(history)
   for on in -1..=last_day {
     expect_missing_finishes(standings(circuit, day(on), :rounded), history, on)

@@ -4,7 +4,7 @@ import ./names { Name }
 import ./samples { day, finals, played, sample_history }
 
 // Ann is first, Bo, Cy and Di are level behind her, and Ed and Flo behind them.
-fn with_finals(event: Event) -> Circuit {
+fn circuit_with(event: Event) -> Circuit {
   weekly = Event { ..played("Weekly", 0, "Flo=Ed"), table: "weekly" }
   Circuit.replay(sample_history([played("Cup", 0, "Ann Di=Cy=Bo"), weekly, event]))
 }
@@ -17,7 +17,7 @@ fn filled(seats: Count, declined: Str) -> Text {
     declined: declined.words().map(name => Name(name)),
   }
 
-  seating = with_finals(finals(20, qualifying)).seats("Finals")
+  seating = circuit_with(finals(20, qualifying)).seats("Finals")
   statuses = seating.candidates.map(row => "{row.status}").join(", ")
   "{statuses}: {seating.given} {seating.to_play_off} {seating.open}"
 }
@@ -44,11 +44,11 @@ test "a championship's own entrants and finish make no difference" {
   bare = finals(20, Qualifying { cutoff: day(9), seats: 2 })
   event =
     each(Event { ..bare, entrants: ["Flo", "Gil"] }, Event { ..bare, finish: [["Gil"], ["Bo"]] })
-  expect with_finals(event).seats("finals") == with_finals(bare).seats("Finals")
+  expect circuit_with(event).seats("finals") == circuit_with(bare).seats("Finals")
 }
 
 test "only an event with qualifying rules has seats" {
-  circuit = with_finals(finals(20, Qualifying { cutoff: day(9), seats: 2 }))
+  circuit = circuit_with(finals(20, Qualifying { cutoff: day(9), seats: 2 }))
   expect circuit.seats("cup") fails NoQualifying { name: "Cup" }
   expect circuit.seats("Plate") fails UnknownEvent { name: "Plate" }
 }

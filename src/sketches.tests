@@ -5,7 +5,7 @@ import ./names { Name }
 import ./rules {
   Band, Division, FadePercent, FadeStep, FieldRules, Newcomers, Points, ProtectionRules, Rules,
 }
-import ./samples { away, day, day_of, finals, lasting_through, sample_rules }
+import ./samples { away, day, day_of, finals, finals_in, lasting_through, sample_rules }
 
 // With few players and days, events often overlap, share players and fall on a fading step.
 pub type Player = ann | bo | cy | di | ed
@@ -88,7 +88,7 @@ pub fn Sketch.event(self, name: Name) -> Event {
 // Returns the season with only the protected entries that the model allows.
 pub fn Season.history(self) -> History { without_refused(@wishful_history()) }
 
-pub fn without_refused(take history: History) -> History {
+fn without_refused(take history: History) -> History {
   while model.first_refused(history) is some((at, player)) {
     history.events[at].protected.retain(name => name != player)
   }
@@ -151,6 +151,23 @@ pub fn Championship.added_to(self, history: History) -> History {
   }
 
   History { ..history, events: history.events + [event] }
+}
+
+// Returns the season and its championship, with only the protected entries that the model allows.
+pub fn Season.with_finals(self, championship: Championship) -> History {
+  without_refused(championship.added_to(@history()))
+}
+
+// Who comes to a championship, who needn't be those who have its seats.
+pub data Turnout { players: Sketch, is_played: Bool }
+
+// Returns the history with these players as the finish or the entrants of its finals, or none if
+// they're all away. Its protected players stay as they were, since none of them is away.
+pub fn Turnout.recorded_in(self, take history: History) -> History? {
+  drawn = Event { ..finals_in(history), finish: @players.event("Finals").finish }
+  played = try without_absent(drawn, history.absences)
+  finals_in(edit history) = if @is_played { played } else { as_planned(played) }
+  history
 }
 
 // Returns the names of those players who are in an event, once each.
