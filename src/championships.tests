@@ -1,11 +1,11 @@
 // Tests of generated seasons that have a championship: against the slow model, and against the
 // rules in NOTES.md.
 import ./circuit { Circuit }
-import ./history { Event, History }
+import ./history { Event, History, Qualifying }
 import ./model
 import ./names { Name }
 import ./protection
-import ./samples { day, day_of, edit_qualifying, finals_in }
+import ./samples { day, day_of, edit_qualifying, finals, finals_in, played, sample_history }
 import ./seats { Seating, Status }
 import ./sketches { Championship, Season, Turnout, as_planned, last_day }
 
@@ -54,11 +54,7 @@ fn prospects(status: Status) -> Int {
   }
 }
 
-test "one player's decline leaves nobody else worse off" (
-  season: Season,
-  championship: Championship,
-) {
-  history = season.with_finals(championship)
+fn expect_declines_hurt_nobody(history: History) {
   before = history.seating()
   for decliner in before.candidates {
     var changed = copy history
@@ -77,6 +73,19 @@ test "one player's decline leaves nobody else worse off" (
       }
     }
   }
+}
+
+test "one player's decline leaves nobody else worse off" (
+  season: Season,
+  championship: Championship,
+) {
+  expect_declines_hurt_nobody(season.with_finals(championship))
+}
+
+// A quick run may draw no playoff that outlasts a decline.
+test "a decline leaves those in a playoff no worse off" {
+  event = finals(20, Qualifying { cutoff: day(9), seats: 2 })
+  expect_declines_hurt_nobody(sample_history([played("Cup", 0, "Ann Bo=Cy=Di"), event]))
 }
 
 test "results from after the cutoff don't change the list" (
