@@ -83,6 +83,32 @@ pub fn compare_singly(a: [Nat], b: [Nat]) -> Int {
   0
 }
 
+pub proof fn fewer_is_no_better(worths: [Int], count: Int) {
+  claim best_sum(worths, count - 1) <= best_sum(worths, count)
+
+  if worths.size > 0 {
+    fewer_is_no_better(worths[..worths.size - 1], count)
+    fewer_is_no_better(worths[..worths.size - 1], count - 1)
+  }
+}
+
+// What best_sum says of the last worth is true of any.
+pub proof fn left_out_or_chosen(front: [Int], one: Int, back: [Int], count: Int) {
+  claim if count > 0 {
+    best_sum(front + [one] + back, count)
+      == max(best_sum(front + back, count), best_sum(front + back, count - 1) + one)
+  }
+
+  if back.size > 0 {
+    left_out_or_chosen(front, one, back[..back.size - 1], count)
+    left_out_or_chosen(front, one, back[..back.size - 1], count - 1)
+  }
+}
+
+pub proof fn single_is_the_gain(worths: [Int], at: Int) {
+  claim single(singles(worths), at) == best_sum(worths, at + 1) - best_sum(worths, at)
+}
+
 // One more result, however poor and wherever it comes in the list, never lowers the best sum.
 pub proof fn extra_worth_never_lowers(front: [Int], extra: Int, back: [Int], count: Int) {
   claim best_sum(front + [extra] + back, count) >= best_sum(front + back, count)

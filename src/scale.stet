@@ -58,26 +58,6 @@ pub spec fn Scale.is_exactly(self, points: Fraction, ticks: Int) -> Bool {
   points.numerator.value() * @per_point() == ticks * points.denominator.value()
 }
 
-// Fractions compare as the ticks that they stand for do, even on different scales.
-pub proof fn compare_as_ticks(
-  a_scale: Scale,
-  a: Fraction,
-  a_ticks: Int,
-  b_scale: Scale,
-  b: Fraction,
-  b_ticks: Int,
-) {
-  require a_scale.is_exactly(a, a_ticks), b_scale.is_exactly(b, b_ticks)
-  claim a.is_at_least(b) == (a_ticks * b_scale.ties.value() >= b_ticks * a_scale.ties.value())
-
-  spec below = a.denominator.value() * b.denominator.value()
-  spec scales = a_scale.per_point() * b_scale.ties.value()
-  prove a.numerator.value() * b.denominator.value() * scales
-    == a_ticks * b_scale.ties.value() * below
-  prove b.numerator.value() * a.denominator.value() * scales
-    == b_ticks * a_scale.ties.value() * below
-}
-
 // Returns the ticks that an award is worth when it keeps `percent` of its points.
 pub fn Award.worth(self, percent: FadePercent) -> Nat {
   claim result.value() == @one_percent.value() * percent
@@ -143,4 +123,51 @@ pub proof fn share_is_equal(
     pot(table, ahead, tied) * value * points.denominator.value(),
     part,
   )
+}
+
+// Fractions compare as the ticks that they stand for do, even on different scales.
+pub proof fn compare_as_ticks(
+  a_scale: Scale,
+  a: Fraction,
+  a_ticks: Int,
+  b_scale: Scale,
+  b: Fraction,
+  b_ticks: Int,
+) {
+  require a_scale.is_exactly(a, a_ticks), b_scale.is_exactly(b, b_ticks)
+  claim a.is_at_least(b) == (a_ticks * b_scale.ties.value() >= b_ticks * a_scale.ties.value())
+
+  spec below = a.denominator.value() * b.denominator.value()
+  spec scales = a_scale.per_point() * b_scale.ties.value()
+  prove a.numerator.value() * b.denominator.value() * scales
+    == a_ticks * b_scale.ties.value() * below
+  prove b.numerator.value() * a.denominator.value() * scales
+    == b_ticks * a_scale.ties.value() * below
+}
+
+pub proof fn compare_on_one_scale(on: Scale, a: Fraction, a_ticks: Int, b: Fraction, b_ticks: Int) {
+  require on.is_exactly(a, a_ticks), on.is_exactly(b, b_ticks)
+  claim a.is_at_least(b) == (a_ticks >= b_ticks)
+}
+
+// Two amounts that are the same on two scales are in the same order on both.
+pub proof fn scales_keep_order(
+  a_one: Int,
+  a_other: Int,
+  a_ties: Int,
+  b_one: Int,
+  b_other: Int,
+  b_ties: Int,
+) {
+  require a_ties > 0,
+    b_ties > 0,
+    a_one * b_ties == b_one * a_ties,
+    a_other * b_ties == b_other * a_ties
+  claim (a_one > a_other) == (b_one > b_other), (a_one == a_other) == (b_one == b_other)
+}
+
+// An amount that's no lower on another scale still reaches a bar that it reached on the first.
+pub proof fn stays_above(bar: Int, a: Int, a_ties: Int, b: Int, b_ties: Int) {
+  require a_ties > 0, b_ties > 0, a * b_ties <= b * a_ties, a >= bar * a_ties
+  claim b >= bar * b_ties
 }

@@ -2,12 +2,14 @@
 // on those give each player the same rank, Events and obstacle, and put them in the same order.
 //
 // The two ledgers may have different scales, so each side's ticks are multiplied by the other's.
-import ../best { beats_at, beats_singly, best_sum, single, singles }
+import ../best { beats_singly, best_sum, single, single_is_the_gain, singles }
 import ../contenders { Contest }
-import ../history { Event, keeps_results }
+import ../history { Event }
 import ../ledger { Ledger, live_worths }
-import ../protection { absences_of, kept_rank, latest_of, meets_cutoff }
+import ../protection { absences_of, kept_rank, latest_of }
 import ../ranking { rank_of }
+import ../scale { scales_keep_order }
+import ./counting { distinct_count_is_no_more }
 import ./extra_results { best_results_are_no_lower, is_sound }
 import ./finishes { is_finish, wins_by_events }
 
@@ -145,21 +147,6 @@ proof fn same_best(
   best_results_are_no_lower(b, b_events, a, a_events, player, day, count)
 }
 
-proof fn scales_keep_order(
-  a_one: Int,
-  a_other: Int,
-  a_ties: Int,
-  b_one: Int,
-  b_other: Int,
-  b_ties: Int,
-) {
-  require a_ties > 0,
-    b_ties > 0,
-    a_one * b_ties == b_one * a_ties,
-    a_other * b_ties == b_other * a_ties
-  claim (a_one > a_other) == (b_one > b_other), (a_one == a_other) == (b_one == b_other)
-}
-
 proof fn same_totals_order(
   a: Ledger,
   a_events: [Event],
@@ -259,10 +246,6 @@ proof fn same_single(
   single_is_the_gain(worths(b, player, day), at)  // So both sides are differences of those sums.
 }
 
-proof fn single_is_the_gain(worths: [Int], at: Int) {
-  claim single(singles(worths), at) == best_sum(worths, at + 1) - best_sum(worths, at)
-}
-
 proof fn same_singles_order(
   a: Ledger,
   a_events: [Event],
@@ -287,31 +270,5 @@ proof fn same_singles_order(
   } by {
     same_single(a, a_events, b, b_events, one, day, at)
     same_single(a, a_events, b, b_events, other, day, at)
-  }
-}
-
-// If each item that's counted in `ours` is counted in `theirs`, and none is there twice, ours are
-// no more.
-pub proof fn distinct_count_is_no_more<T: Exact>(
-  ours: [T],
-  is_ours: fn(T) -> Bool,
-  theirs: [T],
-  is_theirs: fn(T) -> Bool,
-) {
-  require ours.all_distinct(item => item)
-  require every item in ours {
-    if is_ours(item) { theirs.has(item) and is_theirs(item) }
-  }
-
-  claim ours.count(is_ours) <= theirs.count(is_theirs)
-  decreases ours.size
-
-  if ours.last() is some(last) {
-    spec front = ours[..ours.size - 1]
-    if is_ours(last) and theirs.find(last) is some(at) {
-      distinct_count_is_no_more(front, is_ours, theirs[..at] + theirs[at + 1..], is_theirs)
-    } else {
-      distinct_count_is_no_more(front, is_ours, theirs, is_theirs)
-    }
   }
 }

@@ -35,7 +35,7 @@ proof fn line_divides_standings(
     spec ticks = totals[at]
     prove every row in rows { row.is_invited == row.points.is_at_least(line) } by {
       spec own = whole.ticks_of(row.player, day)
-      compare_on_one_scale(whole.scale, row.points, own, line, ticks)
+      scale.compare_on_one_scale(whole.scale, row.points, own, line, ticks)
       prove row.is_invited == (own >= ticks)
     }
 
@@ -44,7 +44,7 @@ proof fn line_divides_standings(
         is some(entry) {
       prove rows.any(row => row.player == entry.key)
       if rows.first_where(row => row.player == entry.key) is some(row) {
-        compare_on_one_scale(whole.scale, line, ticks, row.points, ticks)
+        scale.compare_on_one_scale(whole.scale, line, ticks, row.points, ticks)
         prove row.is_invited and line.is_at_least(row.points)
       }
     }
@@ -77,17 +77,6 @@ proof fn row_reaches_line(
   claim reaches == rows.any(
     now => now.player == player and (line is not some(needed) or now.points.is_at_least(needed))
   )
-}
-
-proof fn compare_on_one_scale(
-  on: scale.Scale,
-  a: Fraction,
-  a_ticks: Int,
-  b: Fraction,
-  b_ticks: Int,
-) {
-  require on.is_exactly(a, a_ticks), on.is_exactly(b, b_ticks)
-  claim a.is_at_least(b) == (a_ticks >= b_ticks)
 }
 
 proof fn protected_are_listed(

@@ -4,10 +4,10 @@
 // later day either.
 //
 // The two ledgers may have different scales, so each side's ticks are multiplied by the other's.
-import ../best { best_sum }
+import ../best { best_sum, fewer_is_no_better, left_out_or_chosen }
 import ../history { Event, keeps_results }
 import ../ledger { Ledger, live_worths }
-import ../scale { pot }
+import ../scale { pot, stays_above }
 import ./finishes { finishes_are_no_fewer }
 
 pub spec fn is_sound(ledger: Ledger, events: [Event]) -> Bool {
@@ -144,11 +144,6 @@ proof fn band_is_no_lower(a: Ledger, b: Ledger, player: Str, day: Int) {
   prove every high in 0..bands.size {
     every low in 0..=high { bands[low].percent <= bands[high].percent }
   }
-}
-
-proof fn stays_above(bar: Int, a: Int, a_ties: Int, b: Int, b_ties: Int) {
-  require a_ties > 0, b_ties > 0, a * b_ties <= b * a_ties, a >= bar * a_ties
-  claim b >= bar * b_ties
 }
 
 proof fn value_is_no_lower(a: Ledger, was: Event, b: Ledger, now: Event) {
@@ -292,27 +287,5 @@ pub proof fn best_is_no_lower(
         their_times,
       )
     }
-  }
-}
-
-proof fn fewer_is_no_better(worths: [Int], count: Int) {
-  claim best_sum(worths, count - 1) <= best_sum(worths, count)
-
-  if worths.size > 0 {
-    fewer_is_no_better(worths[..worths.size - 1], count)
-    fewer_is_no_better(worths[..worths.size - 1], count - 1)
-  }
-}
-
-// What best_sum says of the last worth is true of any.
-proof fn left_out_or_chosen(front: [Int], one: Int, back: [Int], count: Int) {
-  claim if count > 0 {
-    best_sum(front + [one] + back, count)
-      == max(best_sum(front + back, count), best_sum(front + back, count - 1) + one)
-  }
-
-  if back.size > 0 {
-    left_out_or_chosen(front, one, back[..back.size - 1], count)
-    left_out_or_chosen(front, one, back[..back.size - 1], count - 1)
   }
 }

@@ -5,7 +5,8 @@ import ../scale { compare_as_ticks }
 import ../seats {
   Candidate, Seating, Status, ahead_of, are_rows_of, eligible_places, is_due, is_seating_of,
 }
-import ./by_the_cutoff { distinct_count_is_no_more, have_same_order, have_same_terms, is_same_for }
+import ./by_the_cutoff { have_same_order, have_same_terms, is_same_for }
+import ./counting { distinct_count_is_no_more }
 
 // `b` has the players and the order of `a`, and nobody eligible who wasn't in `a`.
 pub spec fn has_no_new_rivals(a: Contest, b: Contest) -> Bool {
