@@ -109,16 +109,6 @@ pub proof fn single_is_the_gain(worths: [Int], at: Int) {
   claim single(singles(worths), at) == best_sum(worths, at + 1) - best_sum(worths, at)
 }
 
-// One more result, however poor and wherever it comes in the list, never lowers the best sum.
-pub proof fn extra_worth_never_lowers(front: [Int], extra: Int, back: [Int], count: Int) {
-  claim best_sum(front + [extra] + back, count) >= best_sum(front + back, count)
-
-  if back.size > 0 {
-    extra_worth_never_lowers(front, extra, back[..back.size - 1], count)
-    extra_worth_never_lowers(front, extra, back[..back.size - 1], count - 1)
-  }
-}
-
 // A limit on the sum of any `count` worths: that many times the bar, plus all that's above the bar.
 // It doesn't depend on the list's order, so it ties the sorted list to the original.
 spec fn ceiling(worths: [Int], count: Int, bar: Int) -> Int {

@@ -4,12 +4,13 @@ part guarantees, proofs/circuit
 
 import big { Nat }
 import time { Date }
+import ./best
 import ./contenders { Contender, Contest, contenders }
 import ./entries { Entry }
 import ./fading { Defense }
 import ./fraction { Fraction }
 import ./history { Absence, Event, History, Problem, Qualifying, are_of_players, keeps_results }
-import ./ledger { Ledger, finishers_are_counted }
+import ./ledger { Ledger, finishers_are_counted, live_worths }
 import ./names { name_key }
 import ./payouts { Payout }
 import ./proofs/by_the_cutoff

@@ -83,6 +83,35 @@ pub proof fn extra_results_never_lower(before: Circuit, after: Circuit, date: Da
   }
 }
 
+// The rule above leaves out a result that takes a place or a share from someone else, since later
+// events may then be worth less. That's the only way for it to do harm: wherever a player's new
+// result places, their total is no lower on any day while their other results keep their awards.
+pub proof fn total_only_falls_through_other_awards(
+  before: Ledger,
+  after: Ledger,
+  player: Str,
+  at: Size,
+  day: Int,
+) {
+  spec had = before.wins(player)
+  spec has = after.wins(player)
+
+  require identical(before.rules, after.rules)
+  require at < has.size, had == has[..at] + has[at + 1..]
+
+  claim after.total(player, day).value() >= before.total(player, day).value()
+
+  spec front = live_worths(after.rules, has[..at].filter(each => each.ended <= day), day)
+  spec extra = live_worths(after.rules, [has[at]].filter(each => each.ended <= day), day)
+  spec back = live_worths(after.rules, has[at + 1..].filter(each => each.ended <= day), day)
+  prove has == has[..at] + [has[at]] + has[at + 1..]
+  prove live_worths(after.rules, after.finished_by(player, day), day) == front + extra + back
+  prove live_worths(after.rules, before.finished_by(player, day), day) == front + back
+  if extra.size > 0 {
+    best.left_out_or_chosen(front, extra[0], back, after.rules.best_results)
+  }
+}
+
 // However the absences are found, nobody enters on a protected rank who hasn't just had one, and
 // nobody does it more often than all of their absences allow.
 pub proof fn protection_is_earned(circuit: Circuit, player: Text) {

@@ -257,42 +257,3 @@ pub spec fn Ledger.band_of(self, player: Str, day: Int) -> Int {
     band => points * 100 >= band.from_points.units * @scale.per_point()
   )?.percent else 0
 }
-
-// Nothing changes an event's value but results that ended before it began.
-pub proof fn value_ignores_later_results(a: Ledger, b: Ledger, event: Event) {
-  spec eve = event.first_day.day_number() - 1
-
-  require identical(a.rules, b.rules), identical(a.scale, b.scale)
-  require every player in event.players() {
-    a.finished_by(player, eve) == b.finished_by(player, eve)
-  }
-
-  claim a.event_value(event).value() == b.event_value(event).value()
-}
-
-// With one more result, and the others as they were, a player's total is no lower on any day.
-pub proof fn extra_result_never_lowers(
-  before: Ledger,
-  after: Ledger,
-  player: Str,
-  at: Size,
-  day: Int,
-) {
-  spec had = before.wins(player)
-  spec has = after.wins(player)
-
-  require identical(before.rules, after.rules)
-  require at < has.size, had == has[..at] + has[at + 1..]
-
-  claim after.total(player, day).value() >= before.total(player, day).value()
-
-  spec front = live_worths(after.rules, has[..at].filter(each => each.ended <= day), day)
-  spec extra = live_worths(after.rules, [has[at]].filter(each => each.ended <= day), day)
-  spec back = live_worths(after.rules, has[at + 1..].filter(each => each.ended <= day), day)
-  prove has == has[..at] + [has[at]] + has[at + 1..]
-  prove live_worths(after.rules, after.finished_by(player, day), day) == front + extra + back
-  prove live_worths(after.rules, before.finished_by(player, day), day) == front + back
-  if extra.size > 0 {
-    best.extra_worth_never_lowers(front, extra[0], back, after.rules.best_results)
-  }
-}
