@@ -15,6 +15,8 @@ proof fn last_invited_is_the_line(known: Ledger, today: Int, rows: [Ranked]) {
   }
 }
 
+// A total can be too large for an Int. `every ticks: Int` would leave those out, but a field of a
+// spec record has no limit.
 spec data Total { ticks: Int }
 
 // The totals that reach the line are those from the goal up.
