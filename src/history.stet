@@ -1,4 +1,6 @@
 // What the organizer supplies: the rules, the events and the approved absences.
+part comparisons
+
 import json { Json }
 import time { Date }
 import ./names { Name, name_key, spelled_out }
@@ -123,40 +125,6 @@ pub spec fn Event.lists_players_once(self) -> Bool {
       not tie[..i].has(player) and every better in 0..at { not @finish[better].has(player) }
     }
   }
-}
-
-// This is the same event, and everyone who finished `was` has the same place and the same tie. Any
-// other players come below them.
-pub spec fn Event.keeps_results_of(self, was: Event) -> Bool {
-  @name == was.name
-    and @table == was.table
-    and @first_day == was.first_day
-    and @last_day == was.last_day
-    and was.finish.is_prefix_of(@finish)
-}
-
-// Every result that `before` has by the end of `day` is in `after` too, which may have any others.
-pub spec fn keeps_results(before: [Event], after: [Event], day: Int) -> Bool {
-  every was in before {
-    if was.finish.size > 0 and was.last_day.day_number() <= day {
-      after.any(now => now.keeps_results_of(was))
-    }
-  }
-}
-
-// This is the planned event, and just its players took part.
-pub spec fn Event.plays_out(self, planned: Event) -> Bool {
-  @name == planned.name
-    and @table == planned.table
-    and @first_day == planned.first_day
-    and @last_day == planned.last_day
-    and is_permutation(@field(), planned.field())
-}
-
-pub spec fn Event.has_alone_in(self, place: Int, player: Str) -> Bool {
-  @tie_of(player) is some(at)
-    and @finish[at].size == 1
-    and place == 1 + @finish[..at].sum(better => better.size)
 }
 
 // Each absence is that of someone who's entered in one of the events, or who finished one.
