@@ -173,3 +173,32 @@ test "a championship's protected players are checked as entrants, but needn't be
   expect verdict([cup, Event { ..event, entrants: ["Cy"], finish: [], qualifying: none }])
     == "Finals: Bo is protected but not entered"
 }
+
+test "a file with several mistakes is refused for the one that's checked first" {
+  qualifying = Qualifying { cutoff: day(9), seats: 1, declined: ["Anne", "Bo", "Bo"] }
+  var events: List<Event> = [
+    finals(20, qualifying),
+    played("Cup", 5, "Ann Bo Cy"),
+    played("Bowl", 6, "CY"),
+    played("Plate", 7, "Di Di"),
+  ]
+  var absences: List<Absence> = [away("Beau", 0, 1), away("Bo", 5, 5), away("Bo", 6, 6)]
+
+  // Each step mends the mistake that was just reported.
+  expect verdict(events, absences) == "Plate: Di is listed twice"
+  events.truncate(3)
+  expect verdict(events, absences) == `"Cy" is also spelled "CY"`
+  events.truncate(2)
+  expect verdict(events, absences) == "two absences of Bo overlap or touch, so list them as one"
+  absences.truncate(2)
+  expect verdict(events, absences) == "Cup: Bo is on an approved absence"
+  absences.truncate(1)
+  expect verdict(events, absences) == "Beau has an absence but is in no event"
+  expect verdict(events) == "Finals: Bo is listed twice"
+  events[0] = finals(20, Qualifying { ..qualifying, declined: ["Anne"] })
+  expect verdict(events) == "Finals: Anne is in declined or playoff, but is in no event"
+
+  // One championship is checked in full before the next.
+  events.push(Event { ..finals(30, qualifying), name: "Masters" })
+  expect verdict(events) == "Finals: Anne is in declined or playoff, but is in no event"
+}
