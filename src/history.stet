@@ -132,7 +132,7 @@ pub spec fn are_of_players(absences: [Absence], events: [Event]) -> Bool {
   every absence in absences { events.any(event => event.field().has(absence.player)) }
 }
 
-// Fails with the first Problem that it finds.
+// Fails with the first Problem that it finds, so the order of these checks decides the refusal.
 pub fn History.check(self) fails Problem {
   claim if succeeds { @events.all_distinct(event => event.name) }
   claim if succeeds {
@@ -157,9 +157,12 @@ pub fn History.check(self) fails Problem {
   }
 
   @check_spellings()
-  @check_absences()
-  @check_absent_players()
-  @check_qualifying()
+  @check_absence_dates()
+
+  // An absence, a decline or a playoff can only name one of these.
+  players = Set.of(@events.flat_map(event => event.players()))
+  @check_absence_names(players)
+  @check_declines_and_playoffs(players)
 }
 
 fn Event.check_players(self) {
@@ -200,7 +203,8 @@ fn History.check_spellings(self) {
   }
 }
 
-fn History.check_absences(self) {
+// An absence can't overlap an event that its player is in, or meet another of theirs.
+fn History.check_absence_dates(self) {
   var by_player = Map<Text, List<Absence>>()
   for absence in @absences.sorted_by(each => each.first_day) {
     edit earlier = by_player.get_or_insert(absence.player, [])
@@ -224,20 +228,21 @@ fn History.check_absences(self) {
 }
 
 // An absence under a misspelled name would leave its player with no protected rank.
-fn History.check_absent_players(self) {
+fn History.check_absence_names(self, players: Set<Name>) {
+  proved require every name: Name {
+    players.has(name) == @events.any(event => event.field().has(name))
+  }
+
   claim succeeds == are_of_players(@absences, @events)
 
-  players = Set.of(@events.flat_map(event => event.players()))
   for absence in @absences {
     if not players.has(absence.player) { fail Problem.absent_but_in_no_event(absence.player) }
   }
 }
 
-// A decline or a playoff under a misspelled name would give a seat to the wrong player.
-fn History.check_qualifying(self) {
-  if @events.all(event => event.qualifying is none) { return }
-
-  players = Set.of(@events.flat_map(event => event.players()))
+// Each list names a player at most once. A misspelled name there would give a seat to the wrong
+// player.
+fn History.check_declines_and_playoffs(self, players: Set<Name>) {
   for event in @events {
     qualifying = event.qualifying else continue
     if (first_repeat(qualifying.declined) else first_repeat(qualifying.playoff)) is some(player) {
