@@ -803,6 +803,13 @@ test "seats are printed exactly, and end with the events that aren't counted" {
     """)
 }
 
+test "a control character in a championship's name is replaced above its seats" {
+  var history = with_ties(_ => {})
+  finals_in(edit history).name = "Fin\u{1b}als"
+  expect run_on(history, "seats c.json Finals").stdout
+    .starts_with("Seats at Fin\u{fffd}als, by the standings on 2026-12-31\n")
+}
+
 // ---- Several reports at once ----
 
 test "the reports on an event's players refuse a championship with no entrants" {

@@ -2,7 +2,7 @@
 import big { Nat }
 import pinball { Circuit, Event, Fraction }
 import printf
-import time { Date }
+import time { Date, DayNumber }
 import unicode { format_table }
 
 // How points are printed: to two decimal places, or as exact fractions.
@@ -68,14 +68,18 @@ fn not_counted(circuit: Circuit, date: Date) -> Text {
 
 // Returns the list for the day before an event begins. The calendar's first day has none.
 fn not_counted_before(circuit: Circuit, event: Event) -> Text {
-  eve = event.first_day.plus_days(-1) else return ""
-  not_counted(circuit, eve)
+  eve = DayNumber.of(event.eve()) else return ""
+  not_counted(circuit, Date.from_day_number(eve))
 }
+
+// A name may hold control characters, which could break a line or take over the terminal. They're
+// replaced by format_table in its cells, and titles are the only other place that a name is
+// printed.
+fn title_line(line: Str) -> Text { "{printf.replace_control_chars(line)}\n" }
 
 // Returns the line that introduces a report on one event.
 fn heading(event: Event, value: Nat) -> Text {
-  line = "{event.name}, {event.first_day}: worth {value}% of the {event.table} table"
-  "{printf.replace_control_chars(line)}\n"
+  title_line("{event.name}, {event.first_day}: worth {value}% of the {event.table} table")
 }
 
 pub fn results(circuit: Circuit, event_name: Str, style: Style) -> Text {
@@ -188,14 +192,14 @@ pub fn target(circuit: Circuit, event_name: Str, today: Date, style: Style) -> T
 
 pub fn seats(circuit: Circuit, event_name: Str, style: Style) -> Text {
   seating = circuit.seats(event_name)
-  name = printf.replace_control_chars(circuit.event(event_name).name)
+  name = circuit.event(event_name).name
   var rows: List<List<Text>> = [["Rank", "Player", "Points", "Events", "Status"]]
   for row in seating.candidates {
     player = marked(row.player, row.is_protected)
     rows.push(["{row.rank}", player, style.show(row.points), "{row.events}", "{row.status}"])
   }
 
-  "Seats at {name}, by the standings on {seating.cutoff}\n"
+  title_line("Seats at {name}, by the standings on {seating.cutoff}")
     + format_table(rows, [:right, :left, :right, :right])
     + "Seats given: {seating.given}. To play off: {seating.to_play_off}. Open: {seating.open}.\n"
     + not_counted(circuit, seating.cutoff)
