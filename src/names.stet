@@ -17,15 +17,22 @@ pub fn name_key(name: Str) -> Text {
     if not is_invisible_mark(char) { unmarked.push_char(char) }
   }
 
-  var key = unicode.name_key(unicode.words(unmarked).join(" "))
+  key = unicode.name_key(unicode.words(unmarked).join(" "))
+
+  // This only saves time. The curly apostrophes, ı and every accent are outside ASCII, so the steps
+  // below would leave such a key as it is.
   if key.is_ascii() { return key }
 
   // Apostrophes come after the case is folded, since folding U+0149 gives one.
+  with_plain_i(with_plain_apostrophes(key))
+}
+
+fn with_plain_apostrophes(take key: Text) -> Text {
   for apostrophe in ["\u{2018}", "\u{2019}", "\u{2bc}"] {
     if key.contains(apostrophe) { key = key.replace(apostrophe, "'") }
   }
 
-  with_plain_i(key)
+  key
 }
 
 // Turkish pairs I with ı and İ with i, so in a key all four are i. A dot above one is dropped, even
