@@ -18,11 +18,12 @@ pub type Ledger {
 }
 
 // The scale has to cover the ties of every event that will be recorded.
-pub fn Ledger.new(take rules: Rules, take scale: Scale) -> Ledger {
+fn Ledger.new(take rules: Rules, take scale: Scale) -> Ledger {
   Ledger { rules, scale, results: Map() }
 }
 
-// Returns the ledger of some events, which are in order of their first days.
+// Returns the ledger of some events. They're in order of their first days, so that each is valued
+// after all those that ended before it began.
 pub fn Ledger.replay(take rules: Rules, events: [Event]) -> Ledger {
   proved require every event in events { event.lists_players_once() }
   proved require every later in 0..events.size {
@@ -49,9 +50,8 @@ pub fn Ledger.replay(take rules: Rules, events: [Event]) -> Ledger {
   ledger
 }
 
-// Values an event and gives its players their results. Record events in order of their first days,
-// so that all those which ended before this one began are already here.
-pub fn Ledger.record(edit self, event: Event) {
+// Values an event by the results so far, and gives its players theirs.
+fn Ledger.record(edit self, event: Event) {
   proved require event.lists_players_once()
   proved require @scale_splits(event)
 
